@@ -1,0 +1,13 @@
+import ./samples { excluded, required }
+
+test "picks read back from a link" (wanted: List<Pick>) {
+  picks = Picks.of(wanted)
+  expect read_picks(write_picks(picks)) == picks
+}
+
+test "no two topics share a name" { expect Set.of(topics.map(name_of)).size == topics.size }
+
+test "a damaged link keeps what makes sense" {
+  expect read_picks("pasta..caviar.-.drinks.--tea.-drinks").all
+    == [required(:product(:pasta)), excluded(:category(:drinks))]
+}

@@ -1,0 +1,78 @@
+// What the grocer has required or excluded, and which baskets that leaves.
+import ./basket { Basket }
+import ./catalog { Category, Product, Topic }
+
+// Six picks already make up to 64 overlap bars, which is as many as anyone can read.
+pub const max_picks = 6
+
+pub data Pick { topic: Topic, is_required: Bool = true }
+
+pub fn Pick.accepts(self, basket: Basket) -> Bool { basket.holds(@topic) == @is_required }
+
+pub type Picks { pub readonly all: List<Pick> = [] }
+  claim @all.size <= max_picks
+  // Nothing is picked twice, so nothing is both required and excluded.
+  claim every later in 0..@all.size {
+    every earlier in 0..later { @all[earlier].topic != @all[later].topic }
+  }
+
+// The last word on a topic wins, and topics past the limit are left out.
+pub fn Picks.of(picks: [Pick]) -> Picks {
+  var kept = Picks {}
+  for pick in picks { _ = kept.set(pick) }
+  kept
+}
+
+pub fn Picks.requiring(products: [Product]) -> Picks {
+  Picks.of(products.map(product => Pick { topic: :product(product) }))
+}
+
+pub fn Picks.find(self, topic: Topic) -> Pick? { @all.first_where(pick => pick.topic == topic) }
+
+// Returns false if the topic is new and there's no room for it.
+pub fn Picks.set(edit self, pick: Pick) -> Bool {
+  claim result == (old @all.size < max_picks or old @all.any(it => it.topic == pick.topic))
+  claim if result { @all.has(pick) } else { identical(self, old self) }
+  claim every other in old @all { other.topic == pick.topic or @all.has(other) }
+
+  match @all.find_where(it => it.topic == pick.topic) {
+    some(at) => @all[at] = pick
+    none if @all.size < max_picks => @all.push(pick)
+    none => return false
+  }
+
+  true
+}
+
+pub fn Picks.remove(edit self, topic: Topic) {
+  if @all.find_where(it => it.topic == topic) is some(at) { @all.remove(at) }
+}
+
+// Whether the product is picked, by itself or as part of its category.
+pub fn Picks.covers(self, product: Product) -> Bool { @all.any(pick => pick.topic.covers(product)) }
+
+pub fn Picks.accepts(self, basket: Basket) -> Bool { @all.all(pick => pick.accepts(basket)) }
+
+pub fn Picks.narrow(self, baskets: [Basket]) -> List<Basket> {
+  claim result == baskets.filter(basket => @accepts(basket))
+
+  baskets.filter(basket => @accepts(basket))
+}
+
+// A basket is accepted just when it has something of each required topic, and nothing excluded.
+pub proof fn accepts_what_was_asked_for(picks: Picks, basket: Basket) {
+  claim picks.accepts(basket) == every pick in picks.all {
+    pick.is_required == match pick.topic {
+      :product(product) => basket.products.has(product)
+      :category(category) => any product in basket.products { product.category == category }
+    }
+  }
+}
+
+// A required product whose category is excluded. No basket can satisfy both.
+pub fn Picks.contradiction(self) -> Product? {
+  Product.all.first_where(product => {
+    @all.has(Pick { topic: :product(product) })
+      and @all.has(Pick { topic: :category(product.category), is_required: false })
+  })
+}
