@@ -54,14 +54,14 @@ pub fn Picks.covers(self, product: Product) -> Bool { @all.any(pick => pick.topi
 pub fn Picks.accepts(self, basket: Basket) -> Bool { @all.all(pick => pick.accepts(basket)) }
 
 pub fn Picks.narrow(self, baskets: [Basket]) -> List<Basket> {
-  claim result == baskets.filter(basket => @accepts(basket))
+  claim result == baskets.filter(basket => is_asked_for(self, basket))
 
   baskets.filter(basket => @accepts(basket))
 }
 
-// A basket is accepted just when it has something of each required topic, and nothing excluded.
-pub proof fn accepts_what_was_asked_for(picks: Picks, basket: Basket) {
-  claim picks.accepts(basket) == every pick in picks.all {
+// The basket has something of each required topic, and nothing of any excluded one.
+pub spec fn is_asked_for(picks: Picks, basket: Basket) -> Bool {
+  every pick in picks.all {
     pick.is_required == match pick.topic {
       :product(product) => basket.products.has(product)
       :category(category) => any product in basket.products { product.category == category }
