@@ -1,0 +1,70 @@
+// How often each product would turn up in the matching baskets if the picks made no difference.
+//
+// A full cart holds more of everything, so next to the average basket, any two products of the
+// weekly shop look like companions. Baskets are therefore sorted into groups of comparable ones,
+// and each matching basket is measured against its own group.
+import ./basket { Basket, Hour }
+import ./catalog { Product, Store }
+import ./picks { Picks }
+import ./tally { Tally }
+
+pub table Comparison | label: Str {
+  size               | "Baskets of the same size"
+  setting            | "Same size, store and time of day"
+  everything         | "All baskets"
+}
+
+// The number of baskets that chance would put a product in, and how much that number would vary.
+pub data Expectation { count: F64 = 0.0, variance: F64 = 0.0 }
+
+type TimeOfDay = morning | afternoon | evening
+
+// What comparable baskets have in common. A part that isn't compared is none.
+data Likeness { size: Int? = none, store: Store? = none, time: TimeOfDay? = none }
+
+// Some comparable baskets, and how many of them match the picks.
+data Group { tally: Tally = Tally(), matching: Int = 0 }
+
+pub type Baseline { groups: List<Group> }
+
+pub fn Baseline.of(baskets: [Basket], picks: Picks, comparison: Comparison) -> Baseline {
+  var groups = Map<Likeness, Group>()
+  for basket in baskets {
+    edit group = groups.get_or_insert(likeness(basket, picks, comparison), Group {})
+    group.tally.add(basket)
+    if picks.accepts(basket) { group.matching += 1 }
+  }
+
+  Baseline { groups: groups.values() }
+}
+
+// It's as if each group's matching baskets were drawn from it blindly, which gives the mean and
+// variance of a hypergeometric distribution.
+pub fn Baseline.expectation(self, product: Product) -> Expectation {
+  var total = Expectation {}
+  for group in @groups {
+    (size, drawn) = (F64(group.tally.baskets), F64(group.matching))
+    rate = F64(group.tally.holding(product)) / size
+    total.count += drawn * rate
+    if size > 1.0 {
+      total.variance += drawn * rate * (1.0 - rate) * (size - drawn) / (size - 1.0)
+    }
+  }
+
+  total
+}
+
+// Picked products are left out of the size. A basket of pasta and two other things has two places
+// for a companion, and would make each look too rare next to baskets that have three.
+fn likeness(basket: Basket, picks: Picks, comparison: Comparison) -> Likeness {
+  size = basket.products.count(product => not picks.covers(product))
+  match comparison {
+    :size => Likeness { size }
+    :setting => Likeness { size, store: basket.store, time: time_of_day(basket.hour) }
+    :everything => Likeness {}
+  }
+}
+
+fn time_of_day(hour: Hour) -> TimeOfDay {
+  if hour < 12 { :morning } else if hour < 17 { :afternoon } else { :evening }
+}
