@@ -1,6 +1,7 @@
+import ./picks { Pick }
 import ./samples { copies, excluded, required }
 
-fn expected(baskets: [Basket], pick: picks.Pick, comparison: Comparison, product: Product) -> Text {
+fn expected(baskets: [Basket], pick: Pick, comparison: Comparison, product: Product) -> Text {
   Baseline.of(baskets, Picks.of([pick]), comparison).expectation(product).count.to_fixed(3)
 }
 

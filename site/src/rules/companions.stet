@@ -1,0 +1,98 @@
+// Ranks the products that travel with the picks, and decides which of them to recommend.
+import ./baseline { Baseline, Comparison, Expectation }
+import ./basket { Basket }
+import ./catalog { Product }
+import ./picks { Picks, is_asked_for }
+import ./tally { Tally }
+
+// Anything under this is a handful.
+pub const min_sightings = 10
+
+// How many standard deviations from its expectation a count has to be, to be more than chance.
+// With dozens of products tested at once, two would let a fluke through for most picks.
+pub const min_deviations = 3.0
+
+// In thousands of baskets, a lift can be real and still too small to plan a promotion on.
+pub const min_lift = 1.2
+
+pub table Verdict | label: Str {
+  recommended     | "Recommended"
+  slight          | "Too slight"
+  chance          | "Could be chance"
+  too_few         | "Too few to tell"
+  less_often      | "Less often"
+}
+
+// The limit also rules out NaN, so any two lifts can be put in order.
+pub type Lift = F64 where it >= 0.0
+
+// `seen` is the number of matching baskets that hold the product, and `expected` is how many of as
+// many comparable baskets would. `lift` is the one over the other.
+pub data Companion { key product: Product, seen: Int, expected: F64, lift: Lift, verdict: Verdict }
+
+pub fn Companion.is_recommended(self) -> Bool { @verdict == :recommended }
+
+pub spec fn times_seen(baskets: [Basket], picks: Picks, product: Product) -> Int {
+  baskets.count(basket => is_asked_for(picks, basket) and basket.products.has(product))
+}
+
+// Every product that isn't picked, from the highest lift to the lowest.
+pub fn rank_companions(baskets: [Basket], picks: Picks, comparison: Comparison) -> List<Companion> {
+  claim every it in result { it.seen == times_seen(baskets, picks, it.product) }
+
+  // The 10 is written out, so that this fails if min_sightings is lowered by mistake.
+  claim every it in result {
+    if it.verdict == :recommended { times_seen(baskets, picks, it.product) >= 10 }
+  }
+
+  // Nothing is recommended that's no more common here than elsewhere.
+  claim every it in result {
+    if it.verdict == :recommended { it.lift >= 1.2 }
+  }
+
+  claim is_permutation(result.map(it => it.product), Product.all.filter(it => not picks.covers(it)))
+  claim every at in 1..result.size { result[at - 1].lift >= result[at].lift }
+
+  tally = Tally.of(picks.narrow(baskets))
+  baseline = Baseline.of(baskets, picks, comparison)
+  candidates = Product.all.filter(product => not picks.covers(product))
+  judged = candidates.map(it => judge(it, tally.holding(it), baseline.expectation(it)))
+  prove every product: Product {
+    tally.holding(product) == times_seen(baskets, picks, product)
+  }
+
+  prove judged.map(it => it.product) == candidates
+  prove every it in judged { it.seen == times_seen(baskets, picks, it.product) }
+  by_lift(judged)
+}
+
+fn by_lift(take companions: List<Companion>) -> List<Companion> {
+  claim is_permutation(result, old companions)
+  claim is_permutation(result.map(it => it.product), (old companions).map(it => it.product))
+  claim every at in 1..result.size { result[at - 1].lift >= result[at].lift }
+
+  companions.sort_with((one, other) => one.lift > other.lift)
+  companions
+}
+
+fn judge(product: Product, seen: Int, expected: Expectation) -> Companion {
+  // The comparable baskets include the matching ones, so if none was expected, none was seen.
+  lift = if expected.count > 0.0 { F64(seen) / expected.count } else { 0.0 }
+  verdict = verdict_for(seen, lift, deviations(seen, expected))
+  Companion { product, seen, expected: expected.count, lift, verdict }
+}
+
+fn deviations(seen: Int, expected: Expectation) -> F64 {
+  if expected.variance > 0.0 {
+    (F64(seen) - expected.count) / expected.variance.sqrt()
+  } else {
+    0.0
+  }
+}
+
+fn verdict_for(seen: Int, lift: F64, surprise: F64) -> Verdict {
+  if surprise <= -min_deviations { return :less_often }
+  if seen < min_sightings { return :too_few }
+  if surprise < min_deviations { return :chance }
+  if lift >= min_lift { :recommended } else { :slight }
+}
