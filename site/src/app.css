@@ -1,0 +1,27 @@
+/* Stripes, with a half circle cut around the foot of each. */
+.awning {
+  height: 24px;
+  background: repeating-linear-gradient(90deg, #1f7a4d 0 32px, #e9dfc6 32px 64px);
+  mask: linear-gradient(#000 0 0) top / 100% 10px no-repeat,
+    radial-gradient(16px 14px at 50% 0, #000 96%, #0000) 0 10px / 32px 14px repeat-x;
+}
+
+.page {
+  display: flex;
+  flex-direction: column;
+  gap: 0.75rem;
+  max-width: 96rem;
+  margin-inline: auto;
+  padding: 0.75rem clamp(0.5rem, 2vw, 1.5rem) 3rem;
+}
+
+.masthead { display: flex; flex-wrap: wrap; align-items: baseline; gap: 0.25rem 1rem }
+.masthead h1 { margin: 0; font-size: 2rem }
+.masthead p { margin: 0; color: var(--muted-foreground) }
+
+.floor { display: grid; grid-template-columns: 21.5rem minmax(0, 1fr); align-items: start; gap: 0.75rem }
+main { display: flex; flex-direction: column; gap: 0.75rem; container-type: inline-size }
+
+@media (width <= 56rem) {
+  .floor { grid-template-columns: minmax(0, 1fr) }
+}

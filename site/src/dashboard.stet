@@ -1,0 +1,43 @@
+// The page's state. It's all in the address, so Back undoes a click and a link shares a finding.
+import router
+import widgets/toasts
+import ./rules/catalog { Topic }
+import ./rules/invent { invent_receipts }
+import ./rules/link { read_picks, write_picks }
+import ./rules/picks { Pick, Picks, max_picks }
+
+pub const receipt_count = 8000
+
+pub live receipts = invent_receipts(1, receipt_count)
+pub live picked = read_picks(router.query("picks") else "")
+pub live matching = @picked.narrow(@receipts)
+
+pub fn show(wanted: Picks) {
+  if wanted != @picked {
+    router.step(router.with_current_query("?picks={write_picks(wanted)}"))
+  }
+}
+
+pub fn set(pick: Pick) {
+  var next = copy @picked
+  if next.set(pick) {
+    show(next)
+  } else {
+    toasts.show("You can compare {max_picks} picks at once. Remove one to add another.")
+  }
+}
+
+pub fn remove(topic: Topic) {
+  var next = copy @picked
+  next.remove(topic)
+  show(next)
+}
+
+// A first click requires a topic, a second excludes it, and a third lets it go.
+pub fn cycle(topic: Topic) {
+  match @picked.find(topic) {
+    none => set(Pick { topic })
+    some(pick) if pick.is_required => set(Pick { topic, is_required: false })
+    some(_) => remove(topic)
+  }
+}

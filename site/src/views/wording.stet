@@ -1,0 +1,19 @@
+// How numbers and picks are put into words.
+
+// A share is never rounded to 0% or 100%, since those would say "none" and "all".
+pub fn percent(part: F64, whole: Int) -> Text {
+  if part == 0.0 { return "0%" }
+  if part == F64(whole) { return "100%" }
+  share = 100.0 * part / F64(whole)
+  if share < 0.1 { "<0.1%" } else if share > 99.9 { ">99.9%" } else { "{share.to_fixed(1)}%" }
+}
+
+expect percent(0.0, 0) == "0%"
+expect percent(1.0, 8000) == "<0.1%"
+expect percent(1.0, 3) == "33.3%"
+expect percent(7999.0, 8000) == ">99.9%"
+expect percent(8.0, 8) == "100%"
+
+pub fn baskets_text(count: Int) -> Text {
+  if count == 1 { "1 basket" } else { "{count.with_commas()} baskets" }
+}
