@@ -1,5 +1,6 @@
 import widgets/toasts
 import widgets/tooltips
+import ./views/charts { Charts }
 import ./views/pick_bar { PickBar }
 import ./views/shelves { Shelves }
 
@@ -13,7 +14,7 @@ view Page() {
     <PickBar/>
     <div class="floor">
       <Shelves/>
-      <main></main>
+      <main><Charts/></main>
     </div>
   </div>
   <toasts.ToastList/>

@@ -17,3 +17,10 @@ pub fn has_any(receipt: Basket, category: Category) -> Bool {
 }
 
 pub fn share(part: Int, whole: Int) -> Text { "{(100.0 * F64(part) / F64(whole)).to_fixed(1)}%" }
+
+// The number in a style such as "height: 12.5%".
+pub fn percent_in(style: Str?, property: Str) -> F64 {
+  (_, rest) = (style else "").cut_text("{property}:")
+  (number, _) = (rest else "").cut('%')
+  number.trim().to_float() else panic("the style has no such percentage")
+}

@@ -17,3 +17,9 @@ expect percent(8.0, 8) == "100%"
 pub fn baskets_text(count: Int) -> Text {
   if count == 1 { "1 basket" } else { "{count.with_commas()} baskets" }
 }
+
+pub fn hour_text(hour: Int) -> Text {
+  if hour < 12 { "{hour} am" } else if hour == 12 { "noon" } else { "{hour - 12} pm" }
+}
+
+expect [11, 12, 13].map(hour_text) == ["11 am", "noon", "1 pm"]
