@@ -1,6 +1,7 @@
 import widgets/toasts
 import widgets/tooltips
 import ./views/charts { Charts }
+import ./views/overlap_chart { OverlapChart }
 import ./views/pick_bar { PickBar }
 import ./views/shelves { Shelves }
 
@@ -14,7 +15,7 @@ view Page() {
     <PickBar/>
     <div class="floor">
       <Shelves/>
-      <main><Charts/></main>
+      <main><Charts/><OverlapChart/></main>
     </div>
   </div>
   <toasts.ToastList/>

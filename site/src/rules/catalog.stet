@@ -10,15 +10,15 @@ pub table Store | label: Str {
   harborside    | "Harborside"
 }
 
-pub table Category | label: Str {
-  produce          | "Produce"
-  bakery           | "Bakery"
-  dairy            | "Dairy"
-  meat             | "Meat & fish"
-  pantry           | "Pantry"
-  snacks           | "Snacks"
-  drinks           | "Drinks"
-  household        | "Household"
+pub table Category | label: Str    | emoji: Str {
+  produce          | "Produce"     | "🥬"
+  bakery           | "Bakery"      | "🥯"
+  dairy            | "Dairy"       | "🐄"
+  meat             | "Meat & fish" | "🍖"
+  pantry           | "Pantry"      | "🧂"
+  snacks           | "Snacks"      | "🥨"
+  drinks           | "Drinks"      | "🧃"
+  household        | "Household"   | "🧹"
 }
 
 // `appeal` weighs how often a product is picked up on a whim, whatever the trip was for.
@@ -96,5 +96,12 @@ pub fn Topic.label(self) -> Text {
   match self {
     :product(it) => it.label
     :category(it) => it.label
+  }
+}
+
+pub fn Topic.emoji(self) -> Text {
+  match self {
+    :product(it) => it.emoji
+    :category(it) => it.emoji
   }
 }

@@ -1,0 +1,35 @@
+.strip { display: flex; flex: none; gap: 1px; height: 0.75rem; overflow: hidden; border-radius: 0.4rem }
+.strip span, .fill { background: var(--quiet-bar); transition: flex-grow 0.45s, width 0.45s, background-color 0.2s }
+.strip .current, [aria-current] .fill { min-width: 2px; background: var(--required) }
+
+.bars { flex: 1; display: flex; flex-direction: column; max-height: 22rem; margin-inline: -0.5rem; overflow-y: auto; scrollbar-width: thin }
+.hint { margin: auto; padding: 1.5rem; text-align: center }
+
+.overlap {
+  flex: none;
+  display: grid;
+  grid-template-columns: auto minmax(0, 1fr) 3rem;
+  align-items: center;
+  gap: 0 0.5rem;
+  padding: 0.3rem 0.5rem;
+  border-radius: 8px;
+  outline-offset: -2px;
+  font-size: 0.8125rem;
+  line-height: 1.25;
+  text-align: start;
+  white-space: normal;
+  cursor: pointer;
+}
+
+.overlap:hover { background: var(--secondary) }
+.overlap[aria-current] { background: var(--selected) }
+
+.matrix { grid-row: span 2; display: flex; font-size: 1rem }
+.matrix span { width: 1.35rem; text-align: center }
+.count, .share { text-align: end }
+.share { color: var(--muted-foreground); font-size: 0.6875rem }
+
+.fill { min-width: 2px; height: 0.55rem; border-radius: 0 3px 3px 0 }
+.cut { mask: linear-gradient(115deg, #000 84%, #0000 0 85.5%, #000 0 86.5%, #0000 0 88%, #000 0) }
+
+.total { display: flex; justify-content: space-between; margin: auto 0 0; padding-top: 0.5rem; border-top: 1px solid var(--border) }

@@ -1,0 +1,42 @@
+import test_tabs { css, open_tab }
+import ../by_hand { has_any, percent_in, receipts, receipts_with, share }
+
+with test_tabs
+
+test "the bars split every basket by the picks that it holds, even an excluded one" {
+  counts = [(false, true), (false, false), (true, true), (true, false)].map(((pasta, drinks)) => {
+    receipts().count(it => it.products.has(:pasta) == pasta and has_any(it, :drinks) == drinks)
+  })
+
+  tab = open_tab("/?picks=pasta.-drinks")
+  expect tab.texts(css(".overlap .name"))
+    == ["Drinks only", "None of the picks", "Pasta + Drinks", "Pasta only"]
+  expect tab.texts(css(".matrix span")) == ["·", "🧃", "·", "·", "🍝", "🧃", "🍝", "·"]
+  expect tab.texts(css(".overlap .count")) == counts.map(count => count.with_commas())
+  expect tab.texts(css(".overlap .share")) == counts.map(count => share(count, 8000))
+  expect tab.texts(css(".overlap[aria-current] .name")) == ["Pasta only"]
+  expect tab.texts(css("#overlaps .total b")) == ["8,000 baskets"]
+  expect tab.count(css(".cut")) == 0 and tab.count(css(".strip .current:nth-child(4)")) == 1
+  for at, count in counts {
+    length = percent_in(tab.attribute(css(".overlap:nth-child({at + 1}) .fill"), "style"), "width")
+    expect (length - 100.0 * F64(count) / F64(counts[0])).abs() < 0.06
+    expect (tab.attribute(css(".strip :nth-child({at + 1})"), "style") else "").contains(" {count}")
+  }
+}
+
+test "clicking a bar narrows to its baskets, and the bars stay as they were" {
+  wine_only = receipts_with([:wine], without: [:pasta]).size.with_commas()
+  tab = open_tab("/?picks=pasta.wine")
+  before = tab.texts(css(".overlap"))
+  tab.click("Wine only: {wine_only} baskets")
+  expect tab.texts(css(".flip")) == ["without Pasta", "with Wine"]
+  expect tab.texts(css(".matching strong")) == [wine_only]
+  expect tab.texts(css(".overlap")) == before
+}
+
+test "only the bar for none of the picks is cut short" {
+  tab = open_tab("/?picks=pasta.wine")
+  expect tab.texts(css(".overlap:has(.cut) .name")) == ["None of the picks"]
+  tab.click("Clear picks")
+  expect tab.texts(css(".overlap .name")) == ["Every basket"] and tab.count(css(".cut")) == 0
+}
