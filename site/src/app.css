@@ -17,7 +17,7 @@
 
 .masthead { display: flex; flex-wrap: wrap; align-items: baseline; gap: 0.25rem 1rem }
 .masthead h1 { margin: 0; font-size: 2rem }
-.masthead p { margin: 0; color: var(--muted-foreground) }
+.masthead p { margin: 0 auto 0 0; color: var(--muted-foreground) }
 
 .floor { display: grid; grid-template-columns: 21.5rem minmax(0, 1fr); align-items: start; gap: 0.75rem }
 main { display: flex; flex-direction: column; gap: 0.75rem; container-type: inline-size }

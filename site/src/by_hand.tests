@@ -24,3 +24,22 @@ pub fn percent_in(style: Str?, property: Str) -> F64 {
   (number, _) = (rest else "").cut('%')
   number.trim().to_float() else panic("the style has no such percentage")
 }
+
+// How many of the receipts with `picked` should hold `other`, going by all the receipts that have
+// as many products apart from `picked`.
+pub fn expected_with(picked: Product, other: Product) -> F64 {
+  all = receipts()
+  var expected = 0.0
+  for size in 0..48 {
+    alike = all.filter(it => it.products.size - Int(it.products.has(picked)) == size)
+    if alike.is_empty() { continue }
+    rate = F64(alike.count(it => it.products.has(other))) / F64(alike.size)
+    expected += rate * F64(alike.count(it => it.products.has(picked)))
+  }
+
+  expected
+}
+
+pub fn lift_text(picked: Product, other: Product) -> Text {
+  "{(F64(receipts_with([picked, other]).size) / expected_with(picked, other)).to_fixed(1)}×"
+}

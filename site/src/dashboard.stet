@@ -1,7 +1,9 @@
 // The page's state. It's all in the address, so Back undoes a click and a link shares a finding.
 import router
 import widgets/toasts
+import ./rules/baseline { Comparison }
 import ./rules/catalog { Topic }
+import ./rules/companions { rank_companions }
 import ./rules/invent { invent_receipts }
 import ./rules/link { read_picks, write_picks }
 import ./rules/picks { Pick, Picks, max_picks }
@@ -10,7 +12,14 @@ pub const receipt_count = 8000
 
 pub live receipts = invent_receipts(1, receipt_count)
 pub live picked = read_picks(router.query("picks") else "")
+pub live comparison = Comparison.from_name(router.query("compare") else "") else :size
+
 pub live matching = @picked.narrow(@receipts)
+pub live ranked = rank_companions(@receipts, @picked, @comparison)
+
+pub fn compare_with(chosen: Comparison) {
+  router.step(router.with_current_query("?compare={chosen.name}"))
+}
 
 pub fn show(wanted: Picks) {
   if wanted != @picked {

@@ -23,3 +23,5 @@ pub fn hour_text(hour: Int) -> Text {
 }
 
 expect [11, 12, 13].map(hour_text) == ["11 am", "noon", "1 pm"]
+
+pub fn times(lift: F64) -> Text { "{lift.to_fixed(1)}×" }

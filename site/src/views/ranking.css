@@ -1,0 +1,6 @@
+section { outline: none }
+small { display: inline-block; min-width: 3.25rem; color: var(--muted-foreground) }
+
+.verdict { padding: 0.15rem 0.55rem; border-radius: 1rem; background: var(--secondary); color: var(--muted-foreground); font-size: 0.75rem }
+.verdict.recommended { background: var(--gold-soft); color: var(--gold); font-weight: 700 }
+.verdict.less_often { background: var(--destructive-soft); color: var(--destructive) }

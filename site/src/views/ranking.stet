@@ -1,0 +1,96 @@
+// Every product that isn't picked, with the figures behind its lift.
+import fields
+import icons { Icon }
+import extra/data_table { Query }
+import ../dashboard
+import ../rules/catalog { Product }
+import ../rules/companions { Companion, Verdict }
+import ../rules/picks { Pick }
+import ./wording { percent, times }
+
+// The table sorts by a row's fields, so the product's name has to be one.
+data Row { name: Text, product: Product, lift: F64, seen: Int, expected: F64, verdict: Verdict }
+Row is fields.Fields
+
+pub view Ranking() {
+  var query = Query { page_size: 10 }
+
+  live columns = [
+    data_table.column("name", "Product"),
+    data_table.column("lift", "Lift", cell_class: "card-top"),
+    data_table.column("seen", "In these baskets"),
+    data_table.column("expected", "Expected by chance"),
+    data_table.column("verdict", "Verdict"),
+    data_table.actions_column("Pick", width: 96),
+  ]
+  live rows = dashboard.ranked.map(row_of)
+  live table = data_table.table(
+    @rows,
+    row => row.name,
+    @columns,
+    @query,
+    default_sort: "-lift",
+    on.query: @query = value,
+  )
+
+  // A new ranking is read from its top.
+  task turn_to_first_page {
+    restart on dashboard.ranked
+
+    @query.page = 1
+  }
+
+  <section class="panel" id="ranking" tabindex="-1">
+    <header>
+      <h2>"Every product, by lift"</h2>
+      <p class="note">
+        "Lift is the number of these baskets that hold a product, over the number that comparable baskets lead you to expect."
+      </p>
+    </header>
+    <data_table.Table table={@table} label="Products by lift" class="in-pane">
+      view cell(row, field) { <Cell row={row} field={field}/> }
+    </data_table.Table>
+    <data_table.Footer table={@table}/>
+  </section>
+}
+
+view Cell(row: Row, field: Str) {
+  match field {
+    "name" => <span class="product">"{row.product.emoji} {row.name}"</span>
+    "lift" => <b class="lift">
+      if row.expected > 0.0 { {times(row.lift)} } else { "–" }
+    </b>
+    "seen" => <span class="seen">"{row.seen.with_commas()} "<Share count={F64(row.seen)}/></span>
+    "expected" => <span class="expected">
+      "{row.expected.to_fixed(1)} "<Share count={row.expected}/>
+    </span>
+    "verdict" => <span class="verdict {row.verdict.name}">{row.verdict.label}</span>
+    else => <PickButtons product={row.product}/>
+  }
+}
+
+view Share(count: F64) { <small>"({percent(count, dashboard.matching.size)})"</small> }
+
+view PickButtons(product: Product) {
+  <button
+    class="ghost icon small"
+    aria-label="Require {product.label}"
+    data-tip="Require"
+    on.click={dashboard.set(Pick { topic: :product(product) })}
+  >
+    <Icon name={icons.plus}/>
+  </button>
+  <button
+    class="ghost icon small"
+    aria-label="Exclude {product.label}"
+    data-tip="Exclude"
+    on.click={dashboard.set(Pick { topic: :product(product), is_required: false })}
+  >
+    <Icon name={icons.ban}/>
+  </button>
+}
+
+fn row_of(companion: Companion) -> Row {
+  Companion { product, seen, expected, lift, verdict } = companion
+  Row { name: product.label, product, lift, seen, expected, verdict }
+}

@@ -1,0 +1,46 @@
+import test_tabs { css, open_tab, role }
+import ../by_hand { expected_with, lift_text, receipts_with, share }
+
+with test_tabs
+
+test "the top row for pasta has marinara's figures" {
+  (pasta, both) = (receipts_with([:pasta]).size, receipts_with([:pasta, :marinara]).size)
+  expected = expected_with(:pasta, :marinara)
+  tab = open_tab("/?picks=pasta")
+  expect tab.texts(css("#ranking .product"))[0] == "🥫 Marinara"
+  expect tab.texts(css("#ranking .lift"))[0] == lift_text(:pasta, :marinara)
+  expect tab.texts(css("#ranking .seen"))[0] == "{both} ({share(both, pasta)})"
+  expect tab.texts(css("#ranking .expected"))[0]
+    == "{expected.to_fixed(1)} ({(100.0 * expected / F64(pasta)).to_fixed(1)}%)"
+  expect tab.texts(css("#ranking .verdict"))[0] == "Recommended"
+
+  lifts = tab.texts(css("#ranking .lift")).filter_map(text => text.replace("×", "").to_float())
+  for at in 1..10 { expect lifts[at - 1] >= lifts[at] }
+}
+
+test "against all baskets, lift is the textbook ratio" {
+  (pasta, marinara) = (receipts_with([:pasta]).size, receipts_with([:marinara]).size)
+  lift = F64(receipts_with([:pasta, :marinara]).size * 8000) / F64(pasta * marinara)
+  tab = open_tab("/")
+  tab.type("Lift against", "All baskets")
+  tab.click("Pasta")
+  expect tab.texts(css("#ranking .lift"))[0] == "{lift.to_fixed(1)}×"
+}
+
+test "oysters have the highest lift with champagne, and too few sightings to be recommended" {
+  expect receipts_with([:champagne, :oysters]).size is 1..=9
+  tab = open_tab("/?picks=champagne")
+  expect tab.texts(css("#ranking .product"))[0] == "🦪 Oysters"
+  expect tab.texts(css("#ranking .verdict"))[0] == "Too few to tell"
+}
+
+test "a row's buttons add picks, and a new ranking starts at its first page" {
+  tab = open_tab("/?picks=pasta")
+  tab.click("Require Garlic")
+  tab.click("Exclude Wine")
+  expect tab.texts(css(".flip")) == ["with Pasta", "with Garlic", "without Wine"]
+  tab.click(role(:button, "Next page"))
+  expect not tab.is_visible("🥫 Marinara")
+  tab.click("Remove Wine")
+  expect tab.is_visible("🥫 Marinara")
+}
