@@ -2,6 +2,7 @@ import widgets/toasts
 import widgets/tooltips
 import ./dashboard
 import ./views/charts { Charts }
+import ./views/findings { Findings }
 import ./views/overlap_chart { OverlapChart }
 import ./views/pick_bar { PickBar }
 import ./views/ranking { Ranking }
@@ -20,7 +21,7 @@ view Page() {
     <div class="floor">
       <Shelves/>
       <main>
-        <Charts/>
+        <Findings/><Charts/>
         <OverlapChart/> if not dashboard.picked.all.is_empty()
             and not dashboard.matching.is_empty() {
           <Ranking/>

@@ -6,6 +6,7 @@ import ./rules/catalog { Topic }
 import ./rules/companions { rank_companions }
 import ./rules/invent { invent_receipts }
 import ./rules/link { read_picks, write_picks }
+import ./rules/pairs { recommended_pairs }
 import ./rules/picks { Pick, Picks, max_picks }
 
 pub const receipt_count = 8000
@@ -16,6 +17,7 @@ pub live comparison = Comparison.from_name(router.query("compare") else "") else
 
 pub live matching = @picked.narrow(@receipts)
 pub live ranked = rank_companions(@receipts, @picked, @comparison)
+pub live best_pairs = recommended_pairs(@receipts, @comparison)
 
 pub fn compare_with(chosen: Comparison) {
   router.step(router.with_current_query("?compare={chosen.name}"))

@@ -23,6 +23,8 @@ pub fn Picks.of(picks: [Pick]) -> Picks {
   kept
 }
 
+pub fn Picks.only(product: Product) -> Picks { Picks { all: [Pick { topic: :product(product) }] } }
+
 pub fn Picks.requiring(products: [Product]) -> Picks {
   Picks.of(products.map(product => Pick { topic: :product(product) }))
 }

@@ -1,0 +1,57 @@
+import test_tabs { css, open_tab }
+import ../by_hand { expected_with, lift_text, receipts_with, share }
+import ../rules/catalog { Product }
+
+with test_tabs
+
+fn named(label: Str) -> Product {
+  Product.all.first_where(it => it.label == label) else panic("no such product")
+}
+
+test "the first screen has five pairs with their counts and lifts, and a click picks one" {
+  tab = open_tab("/")
+  names = tab.texts(css(".find .name"))
+  expect names.size == 5
+  for at, name in names {
+    (first, second) = name.cut_text(" + ")
+    (one, other) = (named(first), named(second else ""))
+    expect tab.texts(css(".find .lift"))[at] == lift_text(one, other)
+    expect tab.texts(css(".find .detail"))[at]
+      == "Together in {receipts_with([one, other]).size} baskets"
+  }
+
+  tab.click(css(".find:first-child"))
+  expect tab.texts(css(".flip")) == names[0].split_text(" + ").list().map(name => "with {name}")
+}
+
+test "diapers sell with wipes, beer and coffee, and a click adds one" {
+  diapers = receipts_with([:diapers]).size
+  here = share(receipts_with([:diapers, :beer]).size, diapers)
+  usually = 100.0 * expected_with(:diapers, :beer) / F64(diapers)
+  tab = open_tab("/?picks=diapers")
+  expect tab.texts(css(".find .name")) == ["Wipes", "Beer", "Coffee"]
+  expect tab.texts(css(".find .lift"))[1] == lift_text(:diapers, :beer)
+  expect tab.texts(css(".find .detail"))[1] == "In {here}, usually {usually.to_fixed(1)}%"
+  tab.click(css(".find:nth-child(2)"))
+  expect tab.texts(css(".flip")) == ["with Diapers", "with Beer"]
+}
+
+test "a rare pair gets a reason in place of a card" {
+  (lift, seen) = (lift_text(:champagne, :oysters), receipts_with([:champagne, :oysters]).size)
+  tab = open_tab("/?picks=champagne")
+  expect tab.texts(css(".withheld"))
+    == ["🦪 Not recommended: Oysters, at {lift} but in only {seen} baskets."]
+  expect tab.texts(css(".find .name")).has("Cake")
+    and not tab.texts(css(".find .name")).has("Oysters")
+  tab.click("Oysters")
+  expect tab.has_text(css(".nothing"), "Nothing to recommend from {seen} baskets.")
+}
+
+test "picks that no basket matches say why" {
+  tab = open_tab("/?picks=milk.-dairy")
+  expect tab.is_visible("You've required Milk but excluded all of Dairy. Remove one of the two.")
+  expect tab.texts(css(".matching")) == ["0 of 8,000 baskets (0%)"]
+  tab.visit("/?picks=oysters.charcoal.diapers.cake")
+  expect tab.has_text(css(".nothing"), "Nobody bought just this.")
+  expect tab.texts(css("#overlaps .total b")) == ["8,000 baskets"]
+}
