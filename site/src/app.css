@@ -15,12 +15,16 @@
   padding: 0.75rem clamp(0.5rem, 2vw, 1.5rem) 3rem;
 }
 
-.masthead { display: flex; flex-wrap: wrap; align-items: baseline; gap: 0.25rem 1rem }
+.masthead { display: flex; flex-wrap: wrap; align-items: center; justify-content: space-between; gap: 0.25rem 1rem }
 .masthead h1 { margin: 0; font-size: 2rem }
-.masthead p { margin: 0 auto 0 0; color: var(--muted-foreground) }
 
 .floor { display: grid; grid-template-columns: 21.5rem minmax(0, 1fr); align-items: start; gap: 0.75rem }
 main { display: flex; flex-direction: column; gap: 0.75rem; container-type: inline-size }
+.side-by-side { display: grid; grid-template-columns: minmax(0, 1fr); gap: 0.75rem }
+
+@container (width > 46rem) {
+  .side-by-side { grid-template-columns: minmax(0, 3fr); grid-auto-columns: minmax(0, 2fr); grid-auto-flow: column }
+}
 
 @media (width <= 56rem) {
   .floor { grid-template-columns: minmax(0, 1fr) }

@@ -3,6 +3,7 @@ import widgets/tooltips
 import ./dashboard
 import ./views/charts { Charts }
 import ./views/findings { Findings }
+import ./views/orbit_map { OrbitMap }
 import ./views/overlap_chart { OverlapChart }
 import ./views/pick_bar { PickBar }
 import ./views/ranking { Ranking }
@@ -14,21 +15,24 @@ view Page() {
   <div class="page">
     <header class="masthead">
       <h1>"What Sells Together"</h1>
-      <p>"Pick a product, and see what goes home with it."</p>
       <Settings/>
     </header>
     <PickBar/>
-    <div class="floor">
-      <Shelves/>
-      <main>
-        <Findings/><Charts/>
-        <OverlapChart/> if not dashboard.picked.all.is_empty()
-            and not dashboard.matching.is_empty() {
-          <Ranking/>
-        }
-      </main>
-    </div>
+    <div class="floor"><Shelves/><Answers/></div>
   </div>
   <toasts.ToastList/>
   <tooltips.Tooltips/>
+}
+
+view Answers() {
+  live has_baskets = not dashboard.matching.is_empty()
+
+  <main>
+    <Findings/>
+    if @has_baskets {
+      <div class="side-by-side"><OrbitMap/><Charts/></div>
+    }
+    <OverlapChart/>
+    if @has_baskets and not dashboard.picked.all.is_empty() { <Ranking/> }
+  </main>
 }

@@ -2,8 +2,8 @@
 import router
 import widgets/toasts
 import ./rules/baseline { Comparison }
-import ./rules/catalog { Topic }
-import ./rules/companions { rank_companions }
+import ./rules/catalog { Product, Topic }
+import ./rules/companions { Companion, rank_companions }
 import ./rules/invent { invent_receipts }
 import ./rules/link { read_picks, write_picks }
 import ./rules/pairs { recommended_pairs }
@@ -18,6 +18,11 @@ pub live comparison = Comparison.from_name(router.query("compare") else "") else
 pub live matching = @picked.narrow(@receipts)
 pub live ranked = rank_companions(@receipts, @picked, @comparison)
 pub live best_pairs = recommended_pairs(@receipts, @comparison)
+
+// This is none for a product that's picked.
+pub fn companion(product: Product) -> Companion? {
+  @ranked.first_where(it => it.product == product)
+}
 
 pub fn compare_with(chosen: Comparison) {
   router.step(router.with_current_query("?compare={chosen.name}"))
