@@ -3,20 +3,25 @@
 import ./catalog { Product }
 import ./companions { Companion }
 
-pub const rim = 42.0
+pub const rim = 43.0
+pub const ring_lifts = [1, 2, 4, 8]
 
-const rim_lift = 0.5
+const outermost = 47.0
+const outermost_lift = 0.5
 const innermost_lift = 16.0
-const distance_per_doubling = 6.0
+const distance_per_doubling = 7.0
 
 const resting_size = 5.2
-const small_size = 4.4
-const featured_size = 8.6
+const small_size = 4.6
+const featured_size = 9.0
+const ring_label_size = 3.6
 const max_featured = 8
 
 // The turns from a product's own angle to try, in degrees, with the smallest first.
 const turns: List<F64> =
   List.filled_by(180, step => F64(if step % 2 == 0 { step } else { -step - 1 }))
+
+const ring_label_places: List<Point> = ring_lifts.map(ring_label_place)
 
 pub data Point { x: F64, y: F64 }
 
@@ -39,8 +44,11 @@ pub fn home_angle(product: Product) -> F64 {
 }
 
 pub fn distance_for(lift: F64) -> F64 {
-  rim - distance_per_doubling * (lift.clamp(rim_lift, innermost_lift) / rim_lift).log2()
+  doublings = (lift.clamp(outermost_lift, innermost_lift) / outermost_lift).log2()
+  outermost - distance_per_doubling * doublings
 }
+
+pub fn ring_label_place(lift: Int) -> Point { Point.at(0.0, distance_for(F64(lift))) }
 
 // Until there are lifts to show, the products wait around the rim.
 pub fn resting_spots() -> List<Spot> {
@@ -79,9 +87,13 @@ fn find_room(companion: Companion, size: F64, placed: [Spot]) -> Point {
   best
 }
 
-// How far a new spot would reach into the one that it overlaps most.
+// How far a new spot would reach into the spot or ring label that it overlaps most.
 fn crowding(center: Point, size: F64, placed: [Spot]) -> F64 {
   var worst = 0.0
+  for label in ring_label_places {
+    worst = max(worst, (size + ring_label_size) / 2.0 - center.distance_to(label))
+  }
+
   for spot in placed {
     worst = max(worst, (size + spot.size) / 2.0 - center.distance_to(spot.center))
   }

@@ -2,7 +2,7 @@ import ./companions { rank_companions }
 import ./invent { invent_receipts }
 import ./picks { Picks }
 
-expect [0.0, 0.5, 1.0, 2.0, 16.0, 900.0].map(distance_for) == [42.0, 42.0, 36.0, 30.0, 12.0, 12.0]
+expect [0.0, 0.5, 1.0, 2.0, 16.0, 900.0].map(distance_for) == [47.0, 47.0, 40.0, 33.0, 12.0, 12.0]
 
 test "each product is as far out as its lift says, and covers no other" {
   picks = Picks.only(each(Product.pasta, Product.cake, Product.soap, Product.oysters))

@@ -13,7 +13,7 @@ svg { position: absolute; inset: 0; width: 100%; height: 100% }
 
 .ring { fill: #f0b4291a; stroke: var(--border); stroke-width: 0.15 }
 .ring.usual { fill: #f0b4290d; stroke: var(--quiet-bar); stroke-width: 0.25; stroke-dasharray: 0.8 0.8 }
-.ring-label { fill: var(--muted-foreground); font-size: 2.1px; text-anchor: middle }
+.ring-label { fill: var(--muted-foreground); font-size: 2.2px; font-weight: 700; text-anchor: middle; dominant-baseline: central; stroke: var(--card); stroke-width: 0.8; stroke-linejoin: round; paint-order: stroke }
 .spoke { stroke: var(--gold); stroke-width: 0.3; opacity: 0.6; animation: appear 0.3s 0.5s backwards }
 
 .planet {
@@ -28,7 +28,7 @@ svg { position: absolute; inset: 0; width: 100%; height: 100% }
   padding: 0;
   border-radius: 50%;
   background: color-mix(in srgb, var(--aisle) 20%, var(--card));
-  font-size: 2.8cqw;
+  font-size: 3cqw;
   line-height: 1;
   translate: -50% -50%;
   cursor: pointer;

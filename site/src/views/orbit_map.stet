@@ -3,19 +3,22 @@
 import ../dashboard
 import ../rules/catalog { Category, Product }
 import ../rules/companions { Companion, Verdict }
-import ../rules/orbit { Point, Spot, distance_for, home_angle, resting_spots, rim, spots_by_lift }
+import ../rules/orbit { Point, Spot, home_angle, rim }
 import ../rules/pairs { Pair }
 import ../rules/picks { Pick }
 import ./wording { baskets_text, times }
 
 const max_threads = 70
-const ring_lifts = [1, 2, 4, 8]
 
 pub view OrbitMap() {
   var pointed: Product? = none
 
   live is_resting = dashboard.picked.all.is_empty()
-  live spots = if @is_resting { resting_spots() } else { spots_by_lift(dashboard.ranked) }
+  live spots = if @is_resting {
+    orbit.resting_spots()
+  } else {
+    orbit.spots_by_lift(dashboard.ranked)
+  }
 
   // A product that's picked leaves the map without the pointer ever leaving it.
   task forget_pointed {
@@ -42,7 +45,7 @@ pub view OrbitMap() {
             <Thread pair={pair} pointed={@pointed}/>
           }
         } else {
-          for lift in ring_lifts { <Ring lift={lift}/> }
+          for lift in orbit.ring_lifts { <Ring lift={lift}/> }
           for spot in @spots if spot.is_featured {
             <line class="spoke" x1="50" y1="50" x2={spot.center.x} y2={spot.center.y}/>
           }
@@ -103,12 +106,10 @@ view Hub() {
 }
 
 view Ring(lift: Int) {
-  live distance = distance_for(F64(lift))
+  label = orbit.ring_label_place(lift)
 
-  <circle class="ring" class.usual={lift == 1} cx="50" cy="50" r={@distance}/>
-  <text class="ring-label" x="50" y={52.6 - @distance}>
-    if lift == 1 { "as usual" } else { "{lift}×" }
-  </text>
+  <circle class="ring" class.usual={lift == 1} cx="50" cy="50" r={orbit.distance_for(F64(lift))}/>
+  <text class="ring-label" x={label.x} y={label.y}>"{lift}×"</text>
 }
 
 // A category's name, beside its stretch of the rim.

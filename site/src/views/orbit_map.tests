@@ -27,8 +27,8 @@ test "a click pulls companions in, to the rings that their lifts lie between" {
   expect tab.texts(css(".planet.recommended span")) == ["🧄", "🧀", "🥩", "🥫", "🍷"]
   expect tab.texts(css("#planet-marinara b")) == [lift_text(:pasta, :marinara)]
   (x, y) = place_of(tab, :marinara)
-  expect ((x - 50.0).hypot(y - 50.0) - (36.0 - 6.0 * lift.log2())).abs() < 0.01
-  expect tab.attribute(css(".ring.usual"), "r") == "36"
+  expect ((x - 50.0).hypot(y - 50.0) - (40.0 - 7.0 * lift.log2())).abs() < 0.01
+  expect tab.attribute(css(".ring.usual"), "r") == "40"
 }
 
 test "pointing at a product fades the other threads, but not after it's been picked and cleared" {
