@@ -7,6 +7,7 @@ import ./views/orbit_map { OrbitMap }
 import ./views/overlap_chart { OverlapChart }
 import ./views/pick_bar { PickBar }
 import ./views/ranking { Ranking }
+import ./views/receipts { Receipts }
 import ./views/settings { Settings }
 import ./views/shelves { Shelves }
 
@@ -32,7 +33,10 @@ view Answers() {
     if @has_baskets {
       <div class="side-by-side"><OrbitMap/><Charts/></div>
     }
-    <OverlapChart/>
+    <div class="side-by-side">
+      <OverlapChart/>
+      if @has_baskets { <Receipts/> }
+    </div>
     if @has_baskets and not dashboard.picked.all.is_empty() { <Ranking/> }
   </main>
 }

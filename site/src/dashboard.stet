@@ -24,6 +24,8 @@ pub fn companion(product: Product) -> Companion? {
   @ranked.first_where(it => it.product == product)
 }
 
+pub fn is_recommended(product: Product) -> Bool { companion(product)?.is_recommended() else false }
+
 pub fn compare_with(chosen: Comparison) {
   router.step(router.with_current_query("?compare={chosen.name}"))
 }

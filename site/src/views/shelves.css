@@ -36,6 +36,8 @@ header { padding-inline: 0.375rem }
 .emoji { grid-row: span 2; font-size: 1.2rem }
 .absent .emoji { filter: grayscale(1); opacity: 0.5 }
 
+.recommended { background: var(--gold-soft) }
+.recommended .count::after { content: " ★"; color: var(--gold); line-height: 0 }
 .required { background: var(--required) }
 .excluded { background: var(--excluded) }
 .required, .excluded, .required .count, .excluded .count { color: var(--on-pick) }

@@ -48,6 +48,7 @@ view Tile(product: Product, count: Int) {
   <button
     class="plain tile {@stance.name}"
     class.absent={count == 0}
+    class.recommended={dashboard.is_recommended(product)}
     id="shelf-{product.name}"
     aria-label="{product.label}{@stance.suffix}"
     aria-description={baskets_text(count)}

@@ -32,3 +32,10 @@ test "a seventh pick is refused with a reason" {
   expect tab.is_visible("You can compare 6 picks at once. Remove one to add another.")
   expect tab.count(css(".pick")) == 6 and tab.is_visible("Beer")
 }
+
+test "recommended companions light up on the shelves" {
+  tab = open_tab("/")
+  expect tab.count(css(".tile.recommended")) == 0
+  tab.click("Diapers")
+  expect tab.texts(css(".tile.recommended .name")) == ["Coffee", "Beer", "Wipes"]
+}
