@@ -36,16 +36,21 @@ pub fn show(wanted: Picks) {
   }
 }
 
-pub fn set(pick: Pick) {
-  var next = copy @picked
-  if next.set(pick) {
-    show(next)
-  } else {
-    toasts.show("You can compare {max_picks} picks at once. Remove one to add another.")
+pub fn choose(wanted: [Pick]) {
+  var next = Picks.of([])
+  for pick in wanted {
+    if not next.set(pick) {
+      toasts.show("You can compare {max_picks} picks at once. Remove one to add another.")
+      return
+    }
   }
+
+  show(next)
 }
 
-pub fn remove(topic: Topic) {
+pub fn set(pick: Pick) { choose(@picked.all + [pick]) }
+
+fn remove(topic: Topic) {
   var next = copy @picked
   next.remove(topic)
   show(next)

@@ -105,3 +105,13 @@ pub fn Topic.emoji(self) -> Text {
     :category(it) => it.emoji
   }
 }
+
+// The topic's name in an address.
+pub fn Topic.word(self) -> Text {
+  match self {
+    :product(it) => it.name
+    :category(it) => it.name
+  }
+}
+
+pub fn Topic.from_word(word: Str) -> Topic? { topics.first_where(topic => topic.word() == word) }

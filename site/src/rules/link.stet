@@ -1,10 +1,10 @@
 // Picks as they're written in the page's address, such as "pasta.-drinks".
-import ./catalog { Topic, topics }
+import ./catalog { Topic }
 import ./picks { Pick, Picks }
 
 pub fn write_picks(picks: Picks) -> Text {
   picks.all
-    .map(pick => if pick.is_required { name_of(pick.topic) } else { "-{name_of(pick.topic)}" })
+    .map(pick => if pick.is_required { pick.topic.word() } else { "-{pick.topic.word()}" })
     .join(".")
 }
 
@@ -15,13 +15,6 @@ pub fn read_picks(text: Str) -> Picks {
 
 fn read_pick(word: Str) -> Pick? {
   name = word.strip_prefix("-") else word
-  topic = try topics.first_where(it => name_of(it) == name)
+  topic = try Topic.from_word(name)
   Pick { topic, is_required: name == word }
-}
-
-fn name_of(topic: Topic) -> Text {
-  match topic {
-    :product(product) => product.name
-    :category(category) => category.name
-  }
 }

@@ -1,3 +1,4 @@
+import ./catalog { topics }
 import ./samples { excluded, required }
 
 test "picks read back from a link" (wanted: List<Pick>) {
@@ -5,7 +6,9 @@ test "picks read back from a link" (wanted: List<Pick>) {
   expect read_picks(write_picks(picks)) == picks
 }
 
-test "no two topics share a name" { expect Set.of(topics.map(name_of)).size == topics.size }
+test "no two topics share a name" {
+  expect Set.of(topics.map(it => it.word())).size == topics.size
+}
 
 test "a damaged link keeps what makes sense" {
   expect read_picks("pasta..caviar.-.drinks.--tea.-drinks").all

@@ -21,7 +21,7 @@ test "the first screen has five pairs with their counts and lifts, and a click p
   }
 
   tab.click(css(".find:first-child"))
-  expect tab.texts(css(".flip")) == names[0].split_text(" + ").list().map(name => "with {name}")
+  expect tab.texts(css(".pick")) == names[0].split_text(" + ").list().map(name => "with {name}")
 }
 
 test "diapers sell with wipes, beer and coffee, and a click adds one" {
@@ -33,7 +33,7 @@ test "diapers sell with wipes, beer and coffee, and a click adds one" {
   expect tab.texts(css(".find .lift"))[1] == lift_text(:diapers, :beer)
   expect tab.texts(css(".find .detail"))[1] == "In {here}, usually {usually.to_fixed(1)}%"
   tab.click(css(".find:nth-child(2)"))
-  expect tab.texts(css(".flip")) == ["with Diapers", "with Beer"]
+  expect tab.texts(css(".pick")) == ["with Diapers", "with Beer"]
 }
 
 test "a rare pair gets a reason in place of a card" {

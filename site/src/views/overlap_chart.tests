@@ -29,7 +29,7 @@ test "clicking a bar narrows to its baskets, and the bars stay as they were" {
   tab = open_tab("/?picks=pasta.wine")
   before = tab.texts(css(".overlap"))
   tab.click("Wine only: {wine_only} baskets")
-  expect tab.texts(css(".flip")) == ["without Pasta", "with Wine"]
+  expect tab.texts(css(".pick")) == ["without Pasta", "with Wine"]
   expect tab.texts(css(".matching strong")) == [wine_only]
   expect tab.texts(css(".overlap")) == before
 }

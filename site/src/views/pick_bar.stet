@@ -1,6 +1,9 @@
 // The question that's being asked, as a sentence that can be edited, and how many baskets match.
 import icons { Icon }
+import text_search
+import widgets/combobox { MultiSelect, Option }
 import ../dashboard
+import ../rules/catalog { Topic, topics }
 import ../rules/picks { Pick, Picks }
 import ./wording { percent }
 
@@ -13,37 +16,69 @@ pub view PickBar() {
       <strong>{@count.with_commas()}</strong>
       " of {@total.with_commas()} baskets ({percent(F64(@count), @total)})"
     </p>
-    for pick in dashboard.picked.all key pick.topic.label() { <Chip pick={pick}/> }
-    if not dashboard.picked.all.is_empty() {
-      <button class="ghost small" on.click={dashboard.show(Picks.of([]))}>"Clear picks"</button>
-    }
+    <div class="field"><PickField/></div>
+    <button
+      class="ghost small"
+      disabled={dashboard.picked.all.is_empty()}
+      on.click={dashboard.show(Picks.of([]))}
+    >
+      "Clear picks"
+    </button>
   </div>
 }
 
-view Chip(pick: Pick) {
-  live name = pick.topic.label()
-  live flip_label = if pick.is_required {
-    "Exclude {@name} instead"
-  } else {
-    "Require {@name} instead"
-  }
+view PickField() {
+  var search = ""
 
+  live found = topics_like(@search.trim())
+
+  <MultiSelect
+    aria-label="Find a product or category"
+    placeholder="Find a product or category…"
+    no_options="That isn't on the shelves."
+    chosen={dashboard.picked.all.map(pick => option_for(pick.topic))}
+    options={@found.map(option_for)}
+    on.search={@search = value}
+    on.change={dashboard.choose(value.map(option => pick_for(option)))}
+  >
+    view row(option) { "{pick_for(option).topic.emoji()} {option.label}" }
+    view chip(option) { <PickWords pick={pick_for(option)}/> }
+    view buttons(option) { <FlipButton pick={pick_for(option)}/> }
+  </MultiSelect>
+}
+
+view PickWords(pick: Pick) {
   <span class="pick" class.excluded={not pick.is_required}>
-    <button
-      class="plain flip"
-      aria-label={@flip_label}
-      data-tip={@flip_label}
-      on.click={dashboard.set(Pick { ..pick, is_required: not pick.is_required })}
-    >
-      if pick.is_required { "with " } else { "without " }
-      <b>{@name}</b>
-    </button>
-    <button
-      class="plain remove"
-      aria-label="Remove {@name}"
-      on.click={dashboard.remove(pick.topic)}
-    >
-      <Icon name={icons.x}/>
-    </button>
+    if pick.is_required { "with " } else { "without " }
+    <b>{pick.topic.label()}</b>
   </span>
+}
+
+view FlipButton(pick: Pick) {
+  live verb = if pick.is_required { "Exclude" } else { "Require" }
+  live label = "{@verb} {pick.topic.label()} instead"
+
+  <button
+    class="plain flip"
+    aria-label={@label}
+    data-tip={@label}
+    on.click={dashboard.set(Pick { ..pick, is_required: not pick.is_required })}
+  >
+    <Icon name={icons.arrow_left_right}/>
+  </button>
+}
+
+// Names that begin with the search come first, so that "cola" finds Cola before Chocolate.
+fn topics_like(search: Str) -> List<Topic> {
+  topics
+    .filter(topic => text_search.contains(topic.label(), search))
+    .sorted_by(topic => not text_search.fold(topic.label()).starts_with(text_search.fold(search)))
+}
+
+fn option_for(topic: Topic) -> Option { Option { value: topic.word(), label: topic.label() } }
+
+// A topic that isn't picked yet comes in as required.
+fn pick_for(option: Option) -> Pick {
+  topic = Topic.from_word(option.value) else panic("options are made from topics")
+  dashboard.picked.find(topic) else Pick { topic }
 }

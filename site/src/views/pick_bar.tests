@@ -4,14 +4,39 @@ with test_tabs
 
 test "a pick can be flipped, removed or cleared, and Back undoes each" {
   tab = open_tab("/?picks=pasta.-drinks")
-  expect tab.texts(css(".flip")) == ["with Pasta", "without Drinks"]
+  expect tab.texts(css(".pick")) == ["with Pasta", "without Drinks"]
   tab.click("Require Drinks instead")
-  tab.click("Remove Pasta")
-  expect tab.texts(css(".flip")) == ["with Drinks"]
+  tab.click("Remove: Pasta")
+  expect tab.texts(css(".pick")) == ["with Drinks"]
   tab.click("Clear picks")
-  expect tab.count(css(".flip")) == 0
+  expect tab.count(css(".pick")) == 0
   tab.back()
   tab.back()
   tab.reload()
-  expect tab.texts(css(".flip")) == ["with Pasta", "with Drinks"]
+  expect tab.texts(css(".pick")) == ["with Pasta", "with Drinks"]
+}
+
+const field = "Find a product or category"
+
+test "typing finds a product, and adding it leaves an exclusion as it was" {
+  tab = open_tab("/?picks=-drinks")
+  tab.type(field, " AVO")
+  tab.press("enter")
+  expect tab.texts(css(".pick")) == ["without Drinks", "with Avocados"]
+  expect tab.value(field) == ""
+}
+
+test "a search for something that isn't sold says so, and Enter adds nothing" {
+  tab = open_tab("/")
+  tab.type(field, "caviar")
+  expect tab.is_visible("That isn't on the shelves.")
+  tab.press("enter")
+  expect tab.count(css(".pick")) == 0
+}
+
+test "a whole name comes before names that only contain it" {
+  tab = open_tab("/")
+  tab.type(field, "cola")
+  tab.press("enter")
+  expect tab.texts(css(".pick")) == ["with Cola"]
 }

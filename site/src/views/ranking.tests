@@ -38,9 +38,9 @@ test "a row's buttons add picks, and a new ranking starts at its first page" {
   tab = open_tab("/?picks=pasta")
   tab.click("Require Garlic")
   tab.click("Exclude Wine")
-  expect tab.texts(css(".flip")) == ["with Pasta", "with Garlic", "without Wine"]
+  expect tab.texts(css(".pick")) == ["with Pasta", "with Garlic", "without Wine"]
   tab.click(role(:button, "Next page"))
   expect not tab.is_visible("🥫 Marinara")
-  tab.click("Remove Wine")
+  tab.click("Remove: Wine")
   expect tab.is_visible("🥫 Marinara")
 }
