@@ -37,7 +37,7 @@ body { background: var(--paper); font-variant-numeric: tabular-nums }
   background: var(--card);
 }
 
-h2 { margin: 0; font-size: 1.25rem }
+h2 { margin: 0; outline: none; font-size: 1.25rem }
 
 .note { margin: 0; color: var(--muted-foreground); font-size: 0.8125rem }
 

@@ -11,10 +11,11 @@ import ./rules/picks { Pick, Picks, max_picks }
 
 pub const receipt_count = 8000
 
-pub live receipts = invent_receipts(1, receipt_count)
+live batch = read_batch(router.query("batch") else "") else 1
 pub live picked = read_picks(router.query("picks") else "")
 pub live comparison = Comparison.from_name(router.query("compare") else "") else :size
 
+pub live receipts = invent_receipts(@batch, receipt_count)
 pub live matching = @picked.narrow(@receipts)
 pub live ranked = rank_companions(@receipts, @picked, @comparison)
 pub live best_pairs = recommended_pairs(@receipts, @comparison)
@@ -25,6 +26,12 @@ pub fn companion(product: Product) -> Companion? {
 }
 
 pub fn is_recommended(product: Product) -> Bool { companion(product)?.is_recommended() else false }
+
+fn read_batch(text: Str) -> u32? { u32.of(try text.to_int()) }
+
+pub fn next_batch() {
+  router.step(router.with_current_query("?batch={@batch +% 1}"))
+}
 
 pub fn compare_with(chosen: Comparison) {
   router.step(router.with_current_query("?compare={chosen.name}"))

@@ -1,0 +1,37 @@
+import test_tabs { css, open_tab, role }
+import ../rules/invent { invent_receipts }
+
+with test_tabs
+
+fn pasta_in(batch: Int) -> List<Text> {
+  [invent_receipts(batch, 8000).count(it => it.products.has(:pasta)).with_commas()]
+}
+
+test "new receipts keep the picks and the comparison, last through a reload, and go with Back" {
+  tab = open_tab("/?picks=pasta&compare=setting")
+  tab.click("New receipts")
+  expect tab.texts(css(".matching strong")) == pasta_in(2)
+  tab.reload()
+  expect tab.texts(css(".matching strong")) == pasta_in(2)
+  expect tab.value("Lift against") == "setting"
+  expect tab.texts(css(".find .name"))[0] == "Marinara"
+  tab.back()
+  expect tab.texts(css(".matching strong")) == pasta_in(1)
+}
+
+test "an address that's been mangled falls back to the defaults" {
+  tab = open_tab("/?picks=pasta.caviar&compare=moon&batch=9223372036854775807")
+  expect tab.texts(css(".matching strong")) == pasta_in(1)
+  expect tab.value("Lift against") == "size"
+}
+
+test "the explanation gives the limits that are applied" {
+  tab = open_tab("/")
+  tab.click("How it works")
+  expect tab.has_text(
+    role(:dialog),
+    "at least 10 of your baskets, have a lift of at least 1.2×, and be 3 standard",
+  )
+  tab.click("Got it")
+  expect tab.count(role(:dialog)) == 0
+}
