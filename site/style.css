@@ -15,6 +15,9 @@
   --quiet-bar: light-dark(#b9b2a3, #6b665c);
 }
 
+/* This keeps whatever has the focus from under the bar of picks. */
+main * { scroll-margin-top: 7.5rem }
+
 body { background: var(--paper); font-variant-numeric: tabular-nums }
 
 .aisle-produce { --aisle: #4f9d3a }
@@ -35,6 +38,15 @@ body { background: var(--paper); font-variant-numeric: tabular-nums }
   border: 1px solid var(--border);
   border-radius: 14px;
   background: var(--card);
+}
+
+/* A box that scrolls has a shadow at its foot for as long as there's more below. */
+.scrolls {
+  overflow-y: auto;
+  scrollbar-width: thin;
+  background: linear-gradient(#0000, var(--card) 40%) bottom / 100% 2.5rem no-repeat local,
+    linear-gradient(#0000, var(--quiet-bar)) bottom / 100% 0.875rem no-repeat,
+    var(--card);
 }
 
 h2 { margin: 0; outline: none; font-size: 1.25rem }

@@ -22,7 +22,7 @@
 main { display: flex; flex-direction: column; gap: 0.75rem; container-type: inline-size }
 .side-by-side { display: grid; grid-template-columns: minmax(0, 1fr); gap: 0.75rem }
 
-@container (width > 46rem) {
+@container (width > 42rem) {
   .side-by-side { grid-template-columns: minmax(0, 3fr); grid-auto-columns: minmax(0, 2fr); grid-auto-flow: column }
 }
 

@@ -1,5 +1,4 @@
-section { outline: none }
-header { display: flex; flex-wrap: wrap; align-items: baseline; justify-content: space-between; column-gap: 1rem }
+section { gap: 0.25rem; outline: none }
 
 .map { position: relative; width: min(100%, 34rem); aspect-ratio: 1; margin: auto; container-type: inline-size }
 svg { position: absolute; inset: 0; width: 100%; height: 100% }
@@ -37,7 +36,7 @@ svg { position: absolute; inset: 0; width: 100%; height: 100% }
 
 .planet:hover, .planet:focus-visible { z-index: 2; scale: 1.25 }
 .planet:has(b) { font-size: 3.5cqw }
-.planet b { color: var(--gold); font-size: 2.1cqw }
+.planet b { color: var(--gold); font-size: max(2.2cqw, 0.5625rem) }
 .recommended { z-index: 1; background: var(--gold-soft); box-shadow: 0 0 0 1.5px var(--gold) }
 .unproven { border: 1px dashed var(--quiet-bar); background: var(--card) }
 .unproven span { opacity: 0.55 }

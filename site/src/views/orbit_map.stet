@@ -31,10 +31,14 @@ pub view OrbitMap() {
     <header>
       if @is_resting {
         <h2>"What travels with what"</h2>
-        <p class="note">"A thicker thread is a higher lift. Click any product."</p>
+        <p class="note">
+          "Threads join the strongest pairs, and thicken with lift. Click any product."
+        </p>
       } else {
         <h2>"What your picks pull in"</h2>
-        <p class="note">"Closer is a higher lift. Gold is recommended."</p>
+        <p class="note">
+          "Closer is a higher lift. Gold is recommended, and dashed is too rare to tell."
+        </p>
       }
     </header>
     <div class="map">

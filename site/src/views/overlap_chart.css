@@ -2,12 +2,14 @@
 .strip span, .fill { background: var(--quiet-bar); transition: flex-grow 0.45s, width 0.45s, background-color 0.2s }
 .strip .current, [aria-current] .fill { min-width: 2px; background: var(--required) }
 
-.bars { flex: 1; display: flex; flex-direction: column; max-height: 22rem; margin-inline: -0.5rem; overflow-y: auto; scrollbar-width: thin }
+.bars { flex: 1; display: flex; flex-direction: column; max-height: 21rem; margin-inline: -0.5rem }
 .hint { margin: auto; padding: 1.5rem; text-align: center }
 
 .overlap {
-  flex: none;
+  flex: 1 0 auto;
+  max-height: 4.5rem;
   display: grid;
+  grid-template-rows: auto 1fr;
   grid-template-columns: auto minmax(0, 1fr) 3rem;
   align-items: center;
   gap: 0 0.5rem;
@@ -29,7 +31,7 @@
 .count, .share { text-align: end }
 .share { color: var(--muted-foreground); font-size: 0.6875rem }
 
-.fill { min-width: 2px; height: 0.55rem; border-radius: 0 3px 3px 0 }
+.fill { min-width: 2px; height: 65%; border-radius: 0 3px 3px 0 }
 .cut { mask: linear-gradient(115deg, #000 84%, #0000 0 85.5%, #000 0 86.5%, #0000 0 88%, #000 0) }
 
 .total { display: flex; justify-content: space-between; margin: auto 0 0; padding-top: 0.5rem; border-top: 1px solid var(--border) }

@@ -24,7 +24,7 @@ pub view OverlapChart() {
         ></span>
       }
     </div>
-    <div class="bars">
+    <div class="bars scrolls">
       for at, bar in @bars key at {
         <OverlapBar bar={bar} picks={dashboard.picked} total={@total} full_length={@full_length}/>
       }
@@ -32,7 +32,9 @@ pub view OverlapChart() {
         <p class="note hint">"Pick two or more things to see how they overlap."</p>
       }
     </div>
-    <p class="total"><span>"Total"</span><b>{baskets_text(@total)}</b></p>
+    <p class="total">
+      <span>"Total of {@bars.size.with_noun("bar", "bars")}"</span><b>{baskets_text(@total)}</b>
+    </p>
   </section>
 }
 

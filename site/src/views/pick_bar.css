@@ -18,7 +18,7 @@
 .matching strong { color: var(--foreground); font-size: 1.5rem; letter-spacing: -0.02em }
 
 /* The chips stay on one line. A second would move the shelves between two clicks on a product. */
-.field :global(.multi-select) { flex-wrap: nowrap; height: 2.625rem; overflow-x: auto; scrollbar-width: none }
+.field :global(.multi-select) { flex-wrap: nowrap; min-height: 2.625rem; overflow-x: auto; scrollbar-width: thin }
 .field :global(input) { min-width: 9rem; text-overflow: ellipsis }
 .field :global(.chip) { flex: none; border-radius: 1rem; background: var(--required); color: var(--on-pick) }
 .field :global(.chip:has(.excluded)) { background: var(--excluded) }

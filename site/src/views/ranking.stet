@@ -47,7 +47,7 @@ pub view Ranking() {
         "Lift is the number of these baskets that hold a product, over the number that comparable baskets lead you to expect."
       </p>
     </header>
-    <data_table.Table table={@table} label="Products by lift" class="in-pane">
+    <data_table.Table table={@table} label="Products by lift">
       view cell(row, field) { <Cell row={row} field={field}/> }
     </data_table.Table>
     <data_table.Footer table={@table}/>
@@ -65,7 +65,7 @@ view Cell(row: Row, field: Str) {
       "{row.expected.to_fixed(1)} "<Share count={row.expected}/>
     </span>
     "verdict" => <span class="verdict {row.verdict.name}">{row.verdict.label}</span>
-    else => <PickButtons product={row.product}/>
+    else => <span class="pick-buttons"><PickButtons product={row.product}/></span>
   }
 }
 

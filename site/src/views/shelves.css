@@ -1,7 +1,7 @@
 .shelves { padding-inline: 0.75rem }
 header { padding-inline: 0.375rem }
-.aisles { display: grid; gap: 0.5rem }
-.shelf { display: grid; grid-template-columns: repeat(3, minmax(0, 1fr)); gap: 3px }
+.aisles { display: grid; gap: 0.25rem }
+.shelf { display: grid; grid-template-columns: repeat(3, minmax(0, 1fr)); gap: 2px }
 
 .sign, .tile { border-radius: 7px; cursor: pointer; transition: background-color 0.2s; user-select: none; touch-action: manipulation }
 .sign:hover, .tile:hover { box-shadow: inset 0 0 0 1.5px var(--aisle) }
@@ -26,7 +26,7 @@ header { padding-inline: 0.375rem }
   grid-template-columns: auto 1fr;
   align-items: center;
   gap: 0 0.3rem;
-  padding: 0.2rem 0.3rem;
+  padding: 0.1rem 0.3rem;
   font-size: 0.75rem;
   line-height: 1.2;
   text-align: start;
@@ -44,7 +44,7 @@ header { padding-inline: 0.375rem }
 .excluded .name { text-decoration: line-through }
 
 @media screen and (width > 56rem) {
-  .shelves { position: sticky; top: 4.75rem; max-height: calc(100dvh - 5.5rem); overflow-y: auto; scrollbar-width: thin }
+  .shelves { position: sticky; top: 4.75rem; max-height: calc(100dvh - 5.5rem) }
 }
 
 /* On a phone the shelves slide sideways, so that the answers stay close below them. */

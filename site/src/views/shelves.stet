@@ -8,7 +8,7 @@ import ./wording { baskets_text }
 pub view Shelves() {
   live counts = Tally.of(dashboard.matching)
 
-  <aside class="panel shelves" aria-label="Shelves">
+  <aside class="panel shelves scrolls" aria-label="Shelves">
     <header>
       <h2>"The shelves"</h2>
       <p class="note">"Click to require, again to exclude, again to let go."</p>
