@@ -55,3 +55,9 @@ test "picks that no basket matches say why" {
   expect tab.has_text(css(".nothing"), "Nobody bought just this.")
   expect tab.texts(css("#overlaps .total b")) == ["8,000 baskets"]
 }
+
+test "a double click on a card doesn't also pick the card that takes its place" {
+  tab = open_tab(each("/", "/?picks=pasta"))
+  tab.double_click(css(".find:first-child"))
+  expect tab.count(css(".pick")) == 2
+}

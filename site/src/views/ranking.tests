@@ -44,3 +44,9 @@ test "a row's buttons add picks, and a new ranking starts at its first page" {
   tab.click("Remove: Wine")
   expect tab.is_visible("🥫 Marinara")
 }
+
+test "a double click on a row's button doesn't also pick the row that takes its place" {
+  tab = open_tab("/?picks=pasta")
+  tab.double_click(each("Require Marinara", "Exclude Marinara"))
+  expect tab.count(css(".pick")) == 2
+}
