@@ -1,4 +1,4 @@
-.strip { display: flex; flex: none; gap: 1px; height: 0.75rem; overflow: hidden; border-radius: 0.4rem }
+.strip { display: flex; flex: none; gap: 1px; height: 0.75rem; overflow: hidden; border-radius: 2px }
 .strip span, .fill { background: var(--quiet-bar); transition: flex-grow 0.45s, width 0.45s, background-color 0.2s }
 .strip .current, [aria-current] .fill { min-width: 2px; background: var(--required) }
 

@@ -6,7 +6,7 @@ import ../dashboard
 import ../rules/catalog { Product }
 import ../rules/companions { Companion, Verdict }
 import ../rules/picks { Pick }
-import ./wording { percent, times }
+import ./wording { estimate, percent, times }
 
 // The table sorts by a row's fields, so the product's name has to be one.
 data Row { name: Text, product: Product, lift: F64, seen: Int, expected: F64, verdict: Verdict }
@@ -62,7 +62,7 @@ view Cell(row: Row, field: Str) {
     </b>
     "seen" => <span class="seen">"{row.seen.with_commas()} "<Share count={F64(row.seen)}/></span>
     "expected" => <span class="expected">
-      "{row.expected.to_fixed(1)} "<Share count={row.expected}/>
+      "{estimate(row.expected)} "<Share count={row.expected}/>
     </span>
     "verdict" => <span class="verdict {row.verdict.name}">{row.verdict.label}</span>
     else => <span class="pick-buttons"><PickButtons product={row.product}/></span>

@@ -25,3 +25,10 @@ pub fn hour_text(hour: Int) -> Text {
 expect [11, 12, 13].map(hour_text) == ["11 am", "noon", "1 pm"]
 
 pub fn times(lift: F64) -> Text { "{lift.to_fixed(1)}×" }
+
+// A small estimate gets more digits, so that a lift can still be worked out from it.
+pub fn estimate(count: F64) -> Text {
+  count.to_fixed(if count < 1.0 { 3 } else { 1 })
+}
+
+expect [0.0576, 25.34].map(estimate) == ["0.058", "25.3"]
