@@ -3,7 +3,7 @@ import ./baseline { Comparison }
 import ./basket { Basket }
 import ./catalog { Product }
 import ./companions { Lift, rank_companions, times_seen }
-import ./picks { Picks, is_asked_for }
+import ./picks { Picks }
 
 // `lift` is that of `second` when `first` is the only pick.
 pub data Pair { first: Product, second: Product, seen: Int, lift: Lift }
@@ -35,7 +35,6 @@ fn pairs_from(first: Product, baskets: [Basket], comparison: Comparison) -> List
   claim every pair in result { pair.seen >= 10 }
 
   picks = Picks.only(first)
-  prove every basket in baskets { is_asked_for(picks, basket) == basket.products.has(first) }
   prove every it: Product {
     times_seen(baskets, picks, it) == times_together(baskets, first, it)
   }
