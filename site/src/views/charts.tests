@@ -12,6 +12,10 @@ fn check_chart(tab: BrowserTab, id: Str, side: Str, names: [Text], bar_of: fn(Ba
   longest = max(F64(counts.max() else 0) / F64(these.size), F64(usual.max() else 0) / 8000.0)
   expect tab.count(css("#{id} .bar")) == names.size
 
+  // Each row has its share written beside it, but only the tallest column does.
+  written: List<Int> = if side == "width" { counts } else { [counts.max() else 0] }
+  expect tab.texts(css("#{id} .share, #{id} .peak")) == written.map(it => share(it, these.size))
+
   for at, name in names {
     bar = "#{id} .bar:nth-child({at + 1})"
     shares = "{share(counts[at], these.size)} of these and {share(usual[at], 8000)} overall"

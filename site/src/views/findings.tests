@@ -11,7 +11,15 @@ fn named(label: Str) -> Product {
 test "the first screen has five pairs with their counts and lifts, and a click picks one" {
   tab = open_tab("/")
   names = tab.texts(css(".find .name"))
-  expect names.size == 5
+
+  // The rarest errands make the strongest pairs.
+  expect names == [
+    "Champagne + Candles",
+    "Cake + Candles",
+    "Cake + Champagne",
+    "Diapers + Wipes",
+    "Buns + Charcoal",
+  ]
   for at, name in names {
     (first, second) = name.cut_text(" + ")
     (one, other) = (named(first), named(second else ""))
@@ -60,4 +68,19 @@ test "a double click on a card doesn't also pick the card that takes its place" 
   tab = open_tab(each("/", "/?picks=pasta"))
   tab.double_click(css(".find:first-child"))
   expect tab.count(css(".pick")) == 2
+}
+
+test "beer is on three errands' lists, and the cards are the top five of its eight companions" {
+  planted = [Product.buns, :sausages, :beef, :charcoal, :peanuts, :chips, :diapers, :wipes]
+  lifts = planted.map(it => lift_text(:beer, it)).sorted().reversed()
+  tab = open_tab("/?picks=beer")
+  expect tab.texts(css("#findings h2")) == ["Best companions (top 5 of 8)"]
+  expect tab.texts(css(".find .lift")) == lifts[..5]
+}
+
+test "soap is on no errand's list, and only seems to have companions against all baskets" {
+  tab = open_tab("/?picks=soap")
+  expect tab.count(css(".tile.recommended")) == 0
+  tab.type("Lift against", "All baskets")
+  expect tab.count(css(".tile.recommended")) > 20
 }

@@ -26,6 +26,8 @@ test "a click pulls companions in, to the rings that their lifts lie between" {
   expect tab.texts(css(".hub span")) == ["🍝"] and tab.count(css(".planet")) == 47
   expect tab.texts(css(".planet.recommended span")) == ["🧄", "🧀", "🥩", "🥫", "🍷"]
   expect tab.texts(css("#planet-marinara b")) == [lift_text(:pasta, :marinara)]
+  seen = receipts_with([:pasta, :marinara]).size
+  expect tab.is_visible("Marinara: {lift.to_fixed(1)}×, in {seen} baskets. Recommended.")
   (x, y) = place_of(tab, :marinara)
   expect ((x - 50.0).hypot(y - 50.0) - (40.0 - 7.0 * lift.log2())).abs() < 0.01
   expect tab.attribute(css(".ring.usual"), "r") == "40"

@@ -9,6 +9,8 @@ fn check_receipt(tab: BrowserTab, basket: Basket) {
   expect names == basket.products.map(it => it.label.lower_ascii())
   expect tab.texts(css(".receipt .price")) == basket.products.map(it => "{it.price}")
   expect tab.texts(css(".receipt .total b")) == ["${cents / 100}.{(cents % 100).zero_pad(2)}"]
+  expect tab.texts(css(".receipt .time"))
+    == ["{basket.hour.zero_pad(2)}:{basket.minute.zero_pad(2)}"]
   expect tab.texts(css(".receipt h3"))[0].lower_ascii() == basket.store.label.lower_ascii()
 }
 
