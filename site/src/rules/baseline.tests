@@ -29,6 +29,12 @@ test "the strictest comparison leaves out other stores and other times of day" {
   expect expected(baskets, required(:product(:coffee)), :size, :croissants) == "1.000"
 }
 
+test "the strictest comparison still leaves out baskets of another size" {
+  baskets = copies(10, [:coffee, :croissants]) + copies(10, [:cola]) + copies(80, [:cola, :rice])
+  expect expected(baskets, required(:product(:coffee)), :setting, :croissants) == "5.000"
+  expect expected(baskets, required(:product(:coffee)), :everything, :croissants) == "1.000"
+}
+
 test "the variance is that of a blind draw" {
   // Of the six ways to draw two of these four baskets, one has no tea, four have one and one has
   // two.
