@@ -1,15 +1,22 @@
 // Slow, plain answers for the page tests. They share the receipts with the page, but none of its
 // counting.
+import ./rules/baseline { Comparison }
 import ./rules/basket { Basket }
 import ./rules/catalog { Category, Product }
 import ./rules/invent { invent_receipts }
+import ./rules/model { describe }
+import ./rules/picks { Pick }
 
-pub fn receipts() -> List<Basket> { invent_receipts(1, 8000) }
+pub fn receipts(batch: Int = 1) -> List<Basket> { invent_receipts(batch, 8000) }
 
 pub fn receipts_with(wanted: [Product], without: [Product] = []) -> List<Basket> {
   receipts().filter(receipt => {
     wanted.all(it => receipt.products.has(it)) and not without.any(it => receipt.products.has(it))
   })
+}
+
+pub fn named(label: Str) -> Product {
+  Product.all.first_where(it => it.label == label) else panic("no such product")
 }
 
 pub fn has_any(receipt: Basket, category: Category) -> Bool {
@@ -25,21 +32,33 @@ pub fn percent_in(style: Str?, property: Str) -> F64 {
   number.trim().to_float() else panic("the style has no such percentage")
 }
 
-// How many of the receipts with `picked` should hold `other`, going by all the receipts that have
-// as many products apart from `picked`.
-pub fn expected_with(picked: Product, other: Product) -> F64 {
-  all = receipts()
-  var expected = 0.0
-  for size in 0..48 {
-    alike = all.filter(it => it.products.size - Int(it.products.has(picked)) == size)
-    if alike.is_empty() { continue }
+// How many of the receipts with `picked` should hold `other`, going by comparable ones.
+pub fn expected_with(
+  picked: Product,
+  other: Product,
+  all: [Basket] = receipts(),
+  comparison: Comparison = :size,
+) -> F64 {
+  groups = all.group_by(it => describe(it, [Pick { topic: :product(picked) }], comparison))
+  groups.values().sum(alike => {
     rate = F64(alike.count(it => it.products.has(other))) / F64(alike.size)
-    expected += rate * F64(alike.count(it => it.products.has(picked)))
-  }
+    rate * F64(alike.count(it => it.products.has(picked)))
+  })
+}
 
-  expected
+pub fn lift_with(
+  picked: Product,
+  other: Product,
+  all: [Basket] = receipts(),
+  comparison: Comparison = :size,
+) -> F64 {
+  F64(together(picked, other, all)) / expected_with(picked, other, all, comparison)
+}
+
+pub fn together(one: Product, other: Product, all: [Basket]) -> Int {
+  all.count(it => it.products.has(one) and it.products.has(other))
 }
 
 pub fn lift_text(picked: Product, other: Product) -> Text {
-  "{(F64(receipts_with([picked, other]).size) / expected_with(picked, other)).to_fixed(1)}×"
+  "{lift_with(picked, other).to_fixed(1)}×"
 }

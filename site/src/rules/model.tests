@@ -22,7 +22,7 @@ fn is_match(basket: Basket, picks: [Pick]) -> Bool {
 }
 
 // Baskets are comparable if they have the same description.
-fn describe(basket: Basket, picks: [Pick], comparison: Comparison) -> Text {
+pub fn describe(basket: Basket, picks: [Pick], comparison: Comparison) -> Text {
   size = basket.products.count(it => not picks.any(pick => is_about(pick, it)))
   time = match basket.hour {
     7..=11 => "morning"

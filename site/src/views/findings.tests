@@ -1,12 +1,8 @@
 import test_tabs { css, open_tab }
-import ../by_hand { expected_with, lift_text, receipts_with, share }
+import ../by_hand { expected_with, lift_text, named, receipts_with, share }
 import ../rules/catalog { Product }
 
 with test_tabs
-
-fn named(label: Str) -> Product {
-  Product.all.first_where(it => it.label == label) else panic("no such product")
-}
 
 test "the first screen has five pairs with their counts and lifts, and a click picks one" {
   tab = open_tab("/")
