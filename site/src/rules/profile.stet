@@ -21,6 +21,27 @@ pub fn Profile.of(baskets: [Basket]) -> Profile {
   claim result.by_hour.sum() == baskets.size
   claim result.by_store.sum() == baskets.size
 
+  // Each bar counts just the baskets of its own size, hour or store.
+  claim result.by_size.size == largest_size + 1
+  claim every size in 0..largest_size {
+    result.by_size[size] == baskets.count(it => it.products.size == size)
+  }
+
+  claim result.by_size[largest_size] == baskets.count(it => it.products.size >= largest_size)
+  claim result.by_hour.size == last_hour - first_hour + 1
+  claim every at, count in result.by_hour {
+    count == baskets.count(it => it.hour == first_hour + at)
+  }
+
+  claim result.by_store.size == Store.all.size
+  claim every at, count in result.by_store {
+    count == baskets.count(it => it.store == Store.all[at])
+  }
+
+  // These are the totals behind the averages.
+  claim result.products == baskets.sum(it => it.products.size)
+  claim result.spent.units == baskets.sum(it => it.products.sum(product => product.price.units))
+
   var profile = Profile { baskets: baskets.size }
   for basket in baskets {
     profile.products += basket.products.size
