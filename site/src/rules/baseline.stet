@@ -5,8 +5,11 @@
 // and each matching basket is measured against its own group.
 import ./basket { Basket, Hour }
 import ./catalog { Product, Store }
-import ./picks { Picks }
+import ./lift_rule { are_comparable, comparable_to, expected_by_chance, one_of_each_kind }
+import ./picks { Picks, is_asked_for }
 import ./tally { Tally }
+
+part proofs/baseline
 
 pub table Comparison | label: Str {
   size               | "Baskets of the same size"
@@ -28,30 +31,49 @@ data Group { tally: Tally = Tally(), matching: Int = 0 }
 pub type Baseline { groups: List<Group> }
 
 pub fn Baseline.of(baskets: [Basket], picks: Picks, comparison: Comparison) -> Baseline {
-  var groups = Map<Likeness, Group>()
-  for basket in baskets {
-    edit group = groups.get_or_insert(likeness(basket, picks, comparison), Group {})
-    group.tally.add(basket)
-    if picks.accepts(basket) { group.matching += 1 }
+  claim every product: Product {
+    identical(result.expectation(product), expected_by_chance(baskets, picks, comparison, product))
+  } by {
+    expects_by_the_rule(result, baskets, picks, comparison, product)
   }
 
+  var groups = Map<Likeness, Group>()
+  for done, basket in baskets {
+    invariant is_grouping_of(groups, baskets[..done], picks, comparison)
+
+    spec before = groups
+    add_to_group(edit groups, likeness(basket, picks, comparison), basket, picks)
+    proof next_grouping(before, groups, baskets, done, picks, comparison)
+  }
+
+  proof groups_are_kinds(groups, baskets, picks, comparison)
   Baseline { groups: groups.values() }
+}
+
+fn add_to_group(edit groups: Map<Likeness, Group>, shared: Likeness, basket: Basket, picks: Picks) {
+  claim is_added(old groups, groups, shared, basket, picks)
+
+  edit group = groups.get_or_insert(shared, Group {})
+  group.tally.add(basket)
+  if picks.accepts(basket) { group.matching += 1 }
 }
 
 // It's as if each group's matching baskets were drawn from it blindly, which gives the mean and
 // variance of a hypergeometric distribution.
 pub fn Baseline.expectation(self, product: Product) -> Expectation {
-  var total = Expectation {}
-  for group in @groups {
-    (size, drawn) = (F64(group.tally.baskets), F64(group.matching))
-    rate = F64(group.tally.holding(product)) / size
-    total.count += drawn * rate
-    if size > 1.0 {
-      total.variance += drawn * rate * (1.0 - rate) * (size - drawn) / (size - 1.0)
-    }
+  Expectation {
+    count: @groups.sum(group => group.mean(product)),
+    variance: @groups.sum(group => group.variance(product)),
   }
+}
 
-  total
+fn Group.rate(self, product: Product) -> F64 { F64(@tally.holding(product)) / F64(@tally.baskets) }
+
+fn Group.mean(self, product: Product) -> F64 { F64(@matching) * @rate(product) }
+
+fn Group.variance(self, product: Product) -> F64 {
+  (size, drawn, rate) = (F64(@tally.baskets), F64(@matching), @rate(product))
+  if size > 1.0 { drawn * rate * (1.0 - rate) * (size - drawn) / (size - 1.0) } else { 0.0 }
 }
 
 // Picked products are left out of the size. A basket of pasta and two other things has two places

@@ -51,7 +51,17 @@ pub fn Picks.remove(edit self, topic: Topic) {
 }
 
 // Whether the product is picked, by itself or as part of its category.
-pub fn Picks.covers(self, product: Product) -> Bool { @all.any(pick => pick.topic.covers(product)) }
+pub fn Picks.covers(self, product: Product) -> Bool {
+  claim result == is_picked(self, product)
+
+  @all.any(pick => pick.topic.covers(product))
+}
+
+pub spec fn is_picked(picks: Picks, product: Product) -> Bool {
+  any pick in picks.all {
+    pick.topic == :product(product) or pick.topic == :category(product.category)
+  }
+}
 
 pub fn Picks.accepts(self, basket: Basket) -> Bool { @all.all(pick => pick.accepts(basket)) }
 
