@@ -2,8 +2,11 @@
 import ./baseline { Baseline, Comparison, Expectation }
 import ./basket { Basket }
 import ./catalog { Product }
-import ./picks { Picks, is_asked_for }
+import ./lift_rule { deviations_of, expected_by_chance, is_worth_recommending, lift_of, times_seen }
+import ./picks { Picks }
 import ./tally { Tally }
+
+part proofs/companions
 
 // Anything under this is a handful.
 pub const min_sightings = 10
@@ -32,13 +35,35 @@ pub data Companion { key product: Product, seen: Int, expected: F64, lift: Lift,
 
 pub fn Companion.is_recommended(self) -> Bool { @verdict == :recommended }
 
-pub spec fn times_seen(baskets: [Basket], picks: Picks, product: Product) -> Int {
-  baskets.count(basket => is_asked_for(picks, basket) and basket.products.has(product))
+// What each verdict tells the grocer.
+pub spec fn has_true_verdict(it: Companion, surprise: F64) -> Bool {
+  match it.verdict {
+    :recommended => it.seen >= 10 and surprise >= 3.0 and it.lift >= 1.2
+    :slight => it.seen >= 10 and surprise >= 3.0 and it.lift < 1.2
+    :chance => it.seen >= 10 and not (surprise <= -3.0 or surprise >= 3.0)
+    :too_few => it.seen < 10 and not (surprise <= -3.0)
+    :less_often => surprise <= -3.0
+  }
 }
 
 // Every product that isn't picked, from the highest lift to the lowest.
 pub fn rank_companions(baskets: [Basket], picks: Picks, comparison: Comparison) -> List<Companion> {
   claim every it in result { it.seen == times_seen(baskets, picks, it.product) }
+
+  claim every it in result {
+    identical(it.expected, expected_by_chance(baskets, picks, comparison, it.product).count)
+  }
+
+  claim every it in result { it.lift == lift_of(baskets, picks, comparison, it.product) }
+
+  // Everything that's worth recommending is recommended, and nothing else is.
+  claim every it in result {
+    it.is_recommended() == is_worth_recommending(baskets, picks, comparison, it.product)
+  }
+
+  claim every it in result {
+    has_true_verdict(it, deviations_of(baskets, picks, comparison, it.product))
+  }
 
   // The 10 is written out, so that this fails if min_sightings is lowered by mistake.
   claim every it in result {
@@ -63,6 +88,17 @@ pub fn rank_companions(baskets: [Basket], picks: Picks, comparison: Comparison) 
 
   prove judged.map(it => it.product) == candidates
   prove every it in judged { it.seen == times_seen(baskets, picks, it.product) }
+  prove every it in judged { is_by_the_rule(it, baskets, picks, comparison) } by {
+    judges_by_the_rule(
+      it.product,
+      tally.holding(it.product),
+      baseline.expectation(it.product),
+      baskets,
+      picks,
+      comparison,
+    )
+  }
+
   by_lift(judged)
 }
 
@@ -93,6 +129,9 @@ fn deviations(seen: Int, expected: Expectation) -> F64 {
 fn verdict_for(seen: Int, lift: F64, surprise: F64) -> Verdict {
   if surprise <= -min_deviations { return :less_often }
   if seen < min_sightings { return :too_few }
-  if surprise < min_deviations { return :chance }
-  if lift >= min_lift { :recommended } else { :slight }
+  if surprise >= min_deviations {
+    return if lift >= min_lift { :recommended } else { :slight }
+  }
+
+  :chance
 }

@@ -100,3 +100,46 @@ pub spec fn draw_variance(alike: [Basket], picks: Picks, product: Product) -> F6
 spec fn share_holding(alike: [Basket], product: Product) -> F64 {
   F64(alike.count(it => it.products.has(product))) / F64(alike.size)
 }
+
+pub spec fn times_seen(baskets: [Basket], picks: Picks, product: Product) -> Int {
+  baskets.count(basket => is_asked_for(picks, basket) and basket.products.has(product))
+}
+
+// The matching baskets that hold the product, over the number that chance leads you to expect.
+pub spec fn lift_of(
+  baskets: [Basket],
+  picks: Picks,
+  comparison: Comparison,
+  product: Product,
+) -> F64 {
+  opaque
+
+  expected = expected_by_chance(baskets, picks, comparison, product).count
+  if expected > 0.0 { F64(times_seen(baskets, picks, product)) / expected } else { 0.0 }
+}
+
+// How many standard deviations above chance the product's count is. A count that couldn't have been
+// any different is no evidence either way.
+pub spec fn deviations_of(
+  baskets: [Basket],
+  picks: Picks,
+  comparison: Comparison,
+  product: Product,
+) -> F64 {
+  opaque
+
+  Expectation { count, variance } = expected_by_chance(baskets, picks, comparison, product)
+  excess = F64(times_seen(baskets, picks, product)) - count
+  if variance > 0.0 { excess / variance.sqrt() } else { 0.0 }
+}
+
+pub spec fn is_worth_recommending(
+  baskets: [Basket],
+  picks: Picks,
+  comparison: Comparison,
+  product: Product,
+) -> Bool {
+  times_seen(baskets, picks, product) >= 10
+    and deviations_of(baskets, picks, comparison, product) >= 3.0
+    and lift_of(baskets, picks, comparison, product) >= 1.2
+}

@@ -2,7 +2,8 @@
 import ./baseline { Comparison }
 import ./basket { Basket }
 import ./catalog { Product }
-import ./companions { Lift, rank_companions, times_seen }
+import ./companions { Lift, rank_companions }
+import ./lift_rule { times_seen }
 import ./picks { Picks }
 
 // `lift` is that of `second` when `first` is the only pick.
