@@ -5,6 +5,8 @@ import ./basket { Basket }
 import ./catalog { Product }
 import ./picks { Picks, is_asked_for, is_picked }
 
+part proofs/lift_rule
+
 pub spec fn are_comparable(
   one: Basket,
   other: Basket,
@@ -32,11 +34,15 @@ pub spec fn comparable_to(
 ) -> [Basket] {
   opaque
 
+  claim result.size <= baskets.size
+
   baskets.filter(it => are_comparable(it, basket, picks, comparison))
 }
 
 // The first basket of each group of comparable ones.
 pub spec fn one_of_each_kind(baskets: [Basket], picks: Picks, comparison: Comparison) -> [Basket] {
+  claim result.size <= baskets.size
+
   last = baskets.last() else return []
   earlier = one_of_each_kind(baskets[..baskets.size - 1], picks, comparison)
   if any it in earlier { are_comparable(last, it, picks, comparison) } {
@@ -142,4 +148,29 @@ pub spec fn is_worth_recommending(
   times_seen(baskets, picks, product) >= 10
     and deviations_of(baskets, picks, comparison, product) >= 3.0
     and lift_of(baskets, picks, comparison, product) >= 1.2
+}
+
+// Whatever the formulas and limits above become, no promotion is planned on a count that chance
+// alone would reach, on a product that everyone buys anyway, or on picks that match everyone.
+pub proof fn recommendations_have_grounds(
+  baskets: [Basket],
+  picks: Picks,
+  comparison: Comparison,
+  product: Product,
+) {
+  require baskets.size <= Size.max_items()
+  require is_worth_recommending(baskets, picks, comparison, product)
+
+  claim F64(times_seen(baskets, picks, product))
+    > expected_by_chance(baskets, picks, comparison, product).count
+  claim any basket in baskets { not basket.products.has(product) }
+  claim any basket in baskets { not is_asked_for(picks, basket) }
+
+  surprise_needs_an_excess(
+    times_seen(baskets, picks, product),
+    expected_by_chance(baskets, picks, comparison, product),
+  )
+  if is_same_for_everyone(baskets, picks, product) {
+    sameness_is_no_evidence(baskets, picks, comparison, product)
+  }
 }
