@@ -9,3 +9,12 @@ test "pairs come once each, strongest first, without those seen a handful of tim
       .map(it => (it.first, it.second, it.seen, it.lift.round()))
     == [(:salsa, :chips, 20, 50.0), (:milk, :cereal, 50, 20.0)]
 }
+
+test "pairs that tie are all kept, in the shelves' order, and an empty shop has none" {
+  baskets = copies(10, [:wine, :cheese, :bread]) + copies(990, [:soap, :tea])
+  pairs =
+    recommended_pairs(baskets, each(Comparison.size, Comparison.setting, Comparison.everything))
+  expect pairs.map(it => (it.first, it.second, it.seen, it.lift.round()))
+    == [(:bread, :cheese, 10, 100.0), (:bread, :wine, 10, 100.0), (:cheese, :wine, 10, 100.0)]
+  expect recommended_pairs([], :size).is_empty()
+}

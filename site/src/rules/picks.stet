@@ -23,7 +23,11 @@ pub fn Picks.of(picks: [Pick]) -> Picks {
   kept
 }
 
-pub fn Picks.only(product: Product) -> Picks { Picks { all: [Pick { topic: :product(product) }] } }
+pub fn Picks.only(product: Product) -> Picks {
+  claim result.all == [Pick { topic: :product(product), is_required: true }]
+
+  Picks { all: [Pick { topic: :product(product) }] }
+}
 
 pub fn Picks.requiring(products: [Product]) -> Picks {
   Picks.of(products.map(product => Pick { topic: :product(product) }))
