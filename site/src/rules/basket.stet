@@ -23,12 +23,23 @@ pub fn Basket.new(store: Store, hour: Hour, minute: Minute) -> Basket {
 }
 
 pub fn Basket.add(edit self, product: Product) {
+  claim every it: Product {
+    @products.has(it) == (it == product or old @products.has(it))
+  }
+
   if not @products.has(product) { @products.push(product) }
 }
 
 pub fn Basket.total(self) -> Usd { @products.sum(product => product.price) }
 
-pub fn Basket.holds(self, topic: Topic) -> Bool { @products.any(product => topic.covers(product)) }
+pub fn Basket.holds(self, topic: Topic) -> Bool {
+  claim result == match topic {
+    :product(product) => @products.has(product)
+    :category(category) => any product in @products { product.category == category }
+  }
+
+  @products.any(product => topic.covers(product))
+}
 
 pub fn count_holding(baskets: [Basket], topic: Topic) -> Int {
   claim 0 <= result <= baskets.size

@@ -1,6 +1,6 @@
 // Sorts baskets by exactly which of the picks they hold.
 import ./basket { Basket }
-import ./picks { Pick, Picks }
+import ./picks { Pick, Picks, is_asked_for }
 
 // One bar of the chart. `held` says, for each pick in turn, whether the bar's baskets hold it.
 pub data Overlap { held: List<Bool>, count: Int }
@@ -32,6 +32,9 @@ pub fn overlaps(baskets: [Basket], picks: Picks) -> List<Overlap> {
     bar.count == baskets.count(basket => belongs_in(bar, picks, basket))
   }
 
+  claim every bar in result { bar.count > 0 and bar.held.size == picks.all.size }
+  claim every at in 1..result.size { result[at - 1].count >= result[at].count }
+
   var bars = List<Overlap>()
   for done, basket in baskets {
     invariant every i, one in bars {
@@ -61,6 +64,10 @@ pub fn Overlap.holds_nothing(self) -> Bool { not @held.has(true) }
 // The same topics, required or excluded so that they match just this bar's baskets.
 pub fn Overlap.as_picks(self, picks: Picks) -> Picks {
   require @held.size == picks.all.size
+
+  claim every basket: Basket {
+    is_asked_for(result, basket) == belongs_in(self, picks, basket)
+  }
 
   Picks.of(List.filled_by(@held.size, at => Pick {
     topic: picks.all[at].topic,

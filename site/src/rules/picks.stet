@@ -18,8 +18,16 @@ pub type Picks { pub readonly all: List<Pick> = [] }
 
 // The last word on a topic wins, and topics past the limit are left out.
 pub fn Picks.of(picks: [Pick]) -> Picks {
+  spec is_valid = picks.size <= max_picks and picks.all_distinct(pick => pick.topic)
+  claim if is_valid { result.all == picks }
+
   var kept = Picks {}
-  for pick in picks { _ = kept.set(pick) }
+  for done, pick in picks {
+    invariant if is_valid { kept.all == picks[..done] }
+
+    _ = kept.set(pick)
+  }
+
   kept
 }
 
@@ -40,6 +48,7 @@ pub fn Picks.set(edit self, pick: Pick) -> Bool {
   claim result == (old @all.size < max_picks or old @all.any(it => it.topic == pick.topic))
   claim if result { @all.has(pick) } else { identical(self, old self) }
   claim every other in old @all { other.topic == pick.topic or @all.has(other) }
+  claim every other in @all { other == pick or old @all.has(other) }
 
   match @all.find_where(it => it.topic == pick.topic) {
     some(at) => @all[at] = pick
@@ -51,6 +60,10 @@ pub fn Picks.set(edit self, pick: Pick) -> Bool {
 }
 
 pub fn Picks.remove(edit self, topic: Topic) {
+  claim every pick: Pick {
+    @all.has(pick) == (old @all.has(pick) and pick.topic != topic)
+  }
+
   if @all.find_where(it => it.topic == topic) is some(at) { @all.remove(at) }
 }
 
