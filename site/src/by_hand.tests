@@ -33,11 +33,11 @@ pub fn percent_in(style: Str?, property: Str) -> F64 {
 }
 
 // How many of the receipts with `picked` should hold `other`, going by comparable ones.
-pub fn expected_with(
+pub fn expected_among(
   picked: Product,
   other: Product,
-  all: [Basket] = receipts(),
-  comparison: Comparison = :size,
+  all: [Basket],
+  comparison: Comparison,
 ) -> F64 {
   groups = all.group_by(it => describe(it, [Pick { topic: :product(picked) }], comparison))
   groups.values().sum(alike => {
@@ -46,19 +46,19 @@ pub fn expected_with(
   })
 }
 
-pub fn lift_with(
-  picked: Product,
-  other: Product,
-  all: [Basket] = receipts(),
-  comparison: Comparison = :size,
-) -> F64 {
-  F64(together(picked, other, all)) / expected_with(picked, other, all, comparison)
+pub fn lift_among(picked: Product, other: Product, all: [Basket], comparison: Comparison) -> F64 {
+  F64(together(picked, other, all)) / expected_among(picked, other, all, comparison)
 }
 
 pub fn together(one: Product, other: Product, all: [Basket]) -> Int {
   all.count(it => it.products.has(one) and it.products.has(other))
 }
 
+// This and lift_text go by the settings that the page starts with.
+pub fn expected_with(picked: Product, other: Product) -> F64 {
+  expected_among(picked, other, receipts(), :size)
+}
+
 pub fn lift_text(picked: Product, other: Product) -> Text {
-  "{lift_with(picked, other).to_fixed(1)}×"
+  "{lift_among(picked, other, receipts(), :size).to_fixed(1)}×"
 }

@@ -1,7 +1,7 @@
 // The rules are proved for whatever they're given. These test that every part of the page gives
 // them the receipts and the comparison that the grocer has chosen.
 import test_tabs { BrowserTab, css, open_tab }
-import ./by_hand { expected_with, has_any, lift_with, named, share, together }
+import ./by_hand { expected_among, has_any, lift_among, named, share, together }
 import ./rules/basket { Basket }
 
 with test_tabs
@@ -13,7 +13,7 @@ fn check_pairs(tab: BrowserTab, all: [Basket], against: Comparison) {
   for at, name in names {
     (first, second) = name.cut_text(" + ")
     (one, other) = (named(first), named(second else ""))
-    lift = lift_with(one, other, all, against)
+    lift = lift_among(one, other, all, against)
     expect tab.texts(css(".find .lift"))[at] == "{lift.to_fixed(1)}×"
     expect tab.texts(css(".find .detail"))[at] == "Together in {together(one, other, all)} baskets"
     expect tab.attribute(css("#thread-{one.name}-{other.name}"), "stroke-width")
@@ -23,12 +23,12 @@ fn check_pairs(tab: BrowserTab, all: [Basket], against: Comparison) {
 
 // Reads back a figure from each part of the page, with Pasta required.
 fn check_pasta(tab: BrowserTab, all: [Basket], against: Comparison) {
-  lift = "{lift_with(:pasta, :marinara, all, against).to_fixed(1)}×"
+  lift = "{lift_among(:pasta, :marinara, all, against).to_fixed(1)}×"
   expect tab.texts(css(".find .lift"))[0] == lift
   expect tab.texts(css("#planet-marinara b")) == [lift]
   expect tab.texts(css("#ranking .lift"))[0] == lift
   expect tab.texts(css("#ranking .expected"))[0]
-    .starts_with("{expected_with(:pasta, :marinara, all, against).to_fixed(1)} ")
+    .starts_with("{expected_among(:pasta, :marinara, all, against).to_fixed(1)} ")
 
   pasta = all.filter(it => it.products.has(:pasta))
   expect tab.texts(css("#shelf-marinara .count")) == ["{together(:pasta, :marinara, all)}"]
