@@ -41,3 +41,7 @@ test "pointing at a product fades the other threads, but not after it's been pic
   tab.click("Clear picks")
   expect tab.count(css(".thread:not(.faded)")) == 70
 }
+
+test "only an excluded pick is struck out in the middle" {
+  expect open_tab("/?picks=pasta.-wine").texts(css(".hub .struck")) == ["🍷"]
+}

@@ -1,5 +1,6 @@
 import test_tabs { css, open_tab }
 import ../by_hand { has_any, percent_in, receipts, receipts_with, share }
+import ../rules/catalog { Category }
 
 with test_tabs
 
@@ -39,4 +40,14 @@ test "only the bar for none of the picks is cut short" {
   expect tab.texts(css(".overlap:has(.cut) .name")) == ["None of the picks"]
   tab.click("Clear picks")
   expect tab.texts(css(".overlap .name")) == ["Every basket"] and tab.count(css(".cut")) == 0
+}
+
+test "with six picks, all 64 bars are drawn, and their counts add up to the total" {
+  shelves = [Category.produce, :dairy, :bakery, :drinks, :meat, :snacks]
+  groups = receipts().group_by(it => shelves.map(shelf => has_any(it, shelf)))
+  counts = groups.values().map(it => it.size).sorted().reversed()
+  expect counts.size == 64 and counts.sum() == 8000
+  tab = open_tab("/?picks=produce.dairy.bakery.drinks.-meat.snacks")
+  expect tab.texts(css(".overlap .count")) == counts.map(count => count.with_commas())
+  expect tab.count(css(".strip span")) == 64 and tab.is_visible("Total of 64 bars")
 }
