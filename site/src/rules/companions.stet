@@ -78,28 +78,40 @@ pub fn rank_companions(baskets: [Basket], picks: Picks, comparison: Comparison) 
   claim is_permutation(result.map(it => it.product), Product.all.filter(it => not picks.covers(it)))
   claim every at in 1..result.size { result[at - 1].lift >= result[at].lift }
 
+  candidates = Product.all.filter(product => not picks.covers(product))
+  ranked = by_lift(judge_each(candidates, baskets, picks, comparison))
+
+  // All of the claims about one companion follow from this.
+  prove every it in ranked { is_by_the_rule(it, baskets, picks, comparison) }
+  ranked
+}
+
+fn judge_each(
+  products: [Product],
+  baskets: [Basket],
+  picks: Picks,
+  comparison: Comparison,
+) -> List<Companion> {
+  claim result.map(it => it.product) == products
+  claim every it in result { is_by_the_rule(it, baskets, picks, comparison) }
+
   tally = Tally.of(picks.narrow(baskets))
   baseline = Baseline.of(baskets, picks, comparison)
-  candidates = Product.all.filter(product => not picks.covers(product))
-  judged = candidates.map(it => judge(it, tally.holding(it), baseline.expectation(it)))
   prove every product: Product {
     tally.holding(product) == times_seen(baskets, picks, product)
   }
 
-  prove judged.map(it => it.product) == candidates
-  prove every it in judged { it.seen == times_seen(baskets, picks, it.product) }
-  prove every it in judged { is_by_the_rule(it, baskets, picks, comparison) } by {
-    judges_by_the_rule(
-      it.product,
-      tally.holding(it.product),
-      baseline.expectation(it.product),
-      baskets,
-      picks,
-      comparison,
-    )
+  var judged = List<Companion>()
+  for done, product in products {
+    invariant judged.map(it => it.product) == products[..done]
+    invariant every it in judged { is_by_the_rule(it, baskets, picks, comparison) }
+
+    (seen, expected) = (tally.holding(product), baseline.expectation(product))
+    proof judges_by_the_rule(product, seen, expected, baskets, picks, comparison)
+    judged.push(judge(product, seen, expected))
   }
 
-  by_lift(judged)
+  judged
 }
 
 fn by_lift(take companions: List<Companion>) -> List<Companion> {

@@ -7,7 +7,10 @@ spec fn is_by_the_rule(
   picks: Picks,
   comparison: Comparison,
 ) -> Bool {
-  identical(it.expected, expected_by_chance(baskets, picks, comparison, it.product).count)
+  opaque
+
+  it.seen == times_seen(baskets, picks, it.product)
+    and identical(it.expected, expected_by_chance(baskets, picks, comparison, it.product).count)
     and it.lift == lift_of(baskets, picks, comparison, it.product)
     and it.is_recommended() == is_worth_recommending(baskets, picks, comparison, it.product)
     and has_true_verdict(it, deviations_of(baskets, picks, comparison, it.product))
