@@ -39,6 +39,7 @@ pub fn Baseline.of(baskets: [Basket], picks: Picks, comparison: Comparison) -> B
 
   var groups = Map<Likeness, Group>()
   for done, basket in baskets {
+    // There's a group for each kind of basket so far, with its true counts.
     invariant is_grouping_of(groups, baskets[..done], picks, comparison)
 
     spec before = groups

@@ -102,10 +102,7 @@ fn judge_each(
   }
 
   var judged = List<Companion>()
-  for done, product in products {
-    invariant judged.map(it => it.product) == products[..done]
-    invariant every it in judged { is_by_the_rule(it, baskets, picks, comparison) }
-
+  for product in products {
     (seen, expected) = (tally.holding(product), baseline.expectation(product))
     proof judges_by_the_rule(product, seen, expected, baskets, picks, comparison)
     judged.push(judge(product, seen, expected))

@@ -22,12 +22,7 @@ pub fn Picks.of(picks: [Pick]) -> Picks {
   claim if is_valid { result.all == picks }
 
   var kept = Picks {}
-  for done, pick in picks {
-    invariant if is_valid { kept.all == picks[..done] }
-
-    _ = kept.set(pick)
-  }
-
+  for pick in picks { _ = kept.set(pick) }
   kept
 }
 

@@ -95,16 +95,6 @@ spec fn counts_each_kind(
   }
 }
 
-proof fn likeness_is_comparability(
-  one: Basket,
-  other: Basket,
-  picks: Picks,
-  comparison: Comparison,
-) {
-  claim (likeness(one, picks, comparison) == likeness(other, picks, comparison))
-    == are_comparable(one, other, picks, comparison)
-}
-
 proof fn next_grouping(
   before: Map<Likeness, Group>,
   after: Map<Likeness, Group>,
@@ -153,17 +143,7 @@ proof fn next_kind(
   prove every kind in kinds {
     (likeness(baskets[done], picks, comparison) == likeness(kind, picks, comparison))
       == are_comparable(baskets[done], kind, picks, comparison)
-  } by {
-    likeness_is_comparability(baskets[done], kind, picks, comparison)
   }
-
-  prove baskets[..done + 1][..done] == baskets[..done]
-  prove one_of_each_kind(baskets[..done + 1], picks, comparison)
-    == if before.has(likeness(baskets[done], picks, comparison)) {
-      kinds
-    } else {
-      kinds + [baskets[done]]
-    }
 }
 
 proof fn next_count(
@@ -204,12 +184,9 @@ proof fn groups_are_kinds(
   claim counts_each_kind(groups.values(), baskets, picks, comparison)
 
   kinds = one_of_each_kind(baskets, picks, comparison)
-  prove groups.size == kinds.size
   prove every at in 0..groups.size {
     groups.values()[at].counts(comparable_to(kinds[at], baskets, picks, comparison), picks)
   } by {
-    prove groups.keys()[at] == likeness(kinds[at], picks, comparison)
-    prove identical(groups.get(groups.keys()[at]), some(groups.values()[at]))
     alike_are_comparable(kinds[at], baskets, picks, comparison)
   }
 }
@@ -226,15 +203,7 @@ proof fn alike_are_comparable(
   prove every it in baskets {
     (likeness(it, picks, comparison) == likeness(kind, picks, comparison))
       == are_comparable(it, kind, picks, comparison)
-  } by {
-    likeness_is_comparability(it, kind, picks, comparison)
   }
-}
-
-proof fn draws_by_the_rule(group: Group, alike: [Basket], picks: Picks, product: Product) {
-  require group.counts(alike, picks)
-  claim identical(group.mean(product), lift_rule.draw_mean(alike, picks, product))
-  claim identical(group.variance(product), lift_rule.draw_variance(alike, picks, product))
 }
 
 proof fn expects_by_the_rule(
@@ -251,14 +220,6 @@ proof fn expects_by_the_rule(
   )
 
   kinds = one_of_each_kind(baskets, picks, comparison)
-  prove baseline.groups.size == kinds.size
-  prove every at, group in baseline.groups {
-    alike = comparable_to(kinds[at], baskets, picks, comparison)
-    identical(group.mean(product), lift_rule.draw_mean(alike, picks, product))
-      and identical(group.variance(product), lift_rule.draw_variance(alike, picks, product))
-  } by {
-    draws_by_the_rule(group, comparable_to(kinds[at], baskets, picks, comparison), picks, product)
-  }
 
   same_sums(baseline.groups, group => group.mean(product), kinds, kind => {
     lift_rule.draw_mean(comparable_to(kind, baskets, picks, comparison), picks, product)
@@ -278,7 +239,5 @@ proof fn same_sums(groups: [Group], f: fn(Group) -> F64, kinds: [Basket], g: fn(
   if groups.size > 0 {
     last = groups.size - 1
     same_sums(groups[..last], f, kinds[..last], g)
-    prove identical(groups.sum(f), groups[..last].sum(f) + f(groups[last]))
-    prove identical(kinds.sum(g), kinds[..last].sum(g) + g(kinds[last]))
   }
 }

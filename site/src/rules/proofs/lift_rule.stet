@@ -68,7 +68,4 @@ proof fn surprise_needs_an_excess(seen: Size, expected: Expectation) {
   require expected.variance > 0.0
   require (F64(seen) - expected.count) / expected.variance.sqrt() > 0.0
   claim F64(seen) > expected.count
-
-  prove expected.variance.sqrt() > 0.0
-  prove F64(seen) - expected.count > 0.0
 }

@@ -34,10 +34,8 @@ proof fn ranks_each_other_product_once(ranked: [Companion], first: Product, pick
 
   (products, others) =
     (ranked.map(it => it.product), Product.all.filter(it => not picks.covers(it)))
-  prove Product.all.all_distinct(it => it)
   filter_keeps_each_once(Product.all, it => not picks.covers(it))
   permutation_distinct(products, others, it => it)
-  permutation_has_same_items(products, others)
   prove every product: Product { product == first or others.has(product) } by {
     catalog_has(product)
   }
