@@ -50,3 +50,11 @@ test "a double click on a row's button doesn't also pick the row that takes its 
   tab.double_click(each("Require Marinara", "Exclude Marinara"))
   expect tab.count(css(".pick")) == 2
 }
+
+test "a product that no comparable basket holds has a dash for its lift" {
+  tab = open_tab("/?picks=oysters.lemons&compare=setting")
+  for _ in 0..4 { tab.click(role(:button, "Next page")) }
+  is_unexpected = tab.texts(css("#ranking .expected")).map(it => it == "0.000 (0%)")
+  expect is_unexpected.has(true)
+  expect tab.texts(css("#ranking .lift")).map(it => it == "–") == is_unexpected
+}
