@@ -17,37 +17,44 @@ Try Diapers. Try Champagne, whose highest lift is too rare to recommend. Or pick
 ## What the brief left open
 
 - **Lift** is the number of matching baskets that hold a product, over the number that comparable baskets lead you to expect.
-- **Comparable baskets** have as many products, not counting picked ones, and include the matching baskets. "Lift against" can also match the store and the time of day, or match nothing.
+- **Comparable baskets** have as many products, not counting picked ones, and include the matching baskets. "Lift against" can also match the store and the time of day, which changes at noon and 5 pm, or match nothing.
 - **A handful** is fewer than 10. To be recommended, a companion also needs a lift of 1.2, and a count that's three standard deviations above chance. That makes flukes rare, but not impossible.
 - **The total** that the overlap bars add up to is all 8,000 baskets. The matching ones are the highlighted bar.
 - **A basket's size** is its number of different products.
 - A picked category's own products aren't listed as its companions.
-- On the first screen, a pair has the lift that you'd see by picking the product that's named first. Picking the other gives a somewhat different one, since the comparable baskets differ.
+- On the first screen, a pair has the lift that you'd see by picking the product that's named first, which is the earlier on the shelves. Picking the other gives a somewhat different one, since the comparable baskets differ. So a borderline pair that's only recommended that way round is left out.
 
 ## Its rules
 
-These are proved, for any receipts and picks. The files are in site/src/rules.
+These are proved, for any receipts, picks and choice of "Lift against". The files are in site/src/rules.
 
 | Rule | File |
 |-|-|
 | A basket counts once for a category, however many of its products it holds. | basket.stet |
 | A product's count is the number of baskets that hold it. | tally.stet |
-| The matching baskets are just those with everything that's required and nothing that's excluded. No product or category is picked twice. | picks.stet |
-| Each basket is in exactly one overlap bar, each bar counts just its own, and the bars add up to the total. | overlaps.stet |
-| A companion that's in fewer than 10 matching baskets is never recommended, and nor is one whose lift is under 1.2. | companions.stet |
-| Each product that isn't picked is ranked once, with its true count, from the highest lift to the lowest. | companions.stet |
-| Each pair for the first screen has its true count, which is at least 10. | pairs.stet |
-| The counts by size, by hour and by store each add up to the number of baskets. | profile.stet |
+| The matching baskets are just those with everything that's required and nothing that's excluded. No product or category is picked twice, and setting or removing a pick changes no other. | picks.stet |
+| Each basket is in exactly one overlap bar, each bar counts just its own, and the bars add up to the total. The largest comes first, none is empty, and a bar's picks match just its baskets. | overlaps.stet |
+| A product's expected count comes from just the comparable baskets, as they're described above. | baseline.stet |
+| Each product that isn't picked is ranked once, from the highest lift to the lowest. Its lift is its true count over its expected count, or 0 if none is expected. | companions.stet |
+| A companion is recommended if, and only if, it's in at least 10 matching baskets, has a lift of at least 1.2, and is at least three standard deviations above chance. Any other verdict gives a true reason. | companions.stet |
+| Nothing is recommended that's seen no more often than expected, or that's in every basket, or for picks that match every basket. | lift_rule.stet |
+| The list behind the first screen has every recommended pair once, and no others, from the highest lift to the lowest. Each has its true lift and its true count, which is at least 10. | pairs.stet |
+| Each basket is counted under its own size, hour and store, and each chart's counts add up to the number of baskets. The totals of products and of money are right. | profile.stet |
 
-These are only tested:
+Where the proofs stop:
 
-- The value of a lift, the test against chance, and that a real companion does get recommended. Tests use small cases worked by hand, the patterns planted in errands.stet, and baskets that are filled blindly.
-- Which size, hour or store a basket is counted under, the order of the first screen's pairs, the map's layout, the invented receipts and the address.
-- All that's drawn. No claim covers a view, so page tests read back the figures, the bars' lengths and places on the map, and compare them with plain counts in site/src/by_hand.tests.
+- **At the formulas.** lift_rule.stet says which baskets are comparable and what lift and chance are, and the code is proved to give its answers, rounding and all. That its formulas are those of a blind draw is only tested: on small cases worked by hand, against a plain ranking in model.tests, on the patterns planted in errands.stet, and on baskets that are filled blindly.
+- **At the rules' folder.** It's only tested that the page gives the rules the receipts, picks and comparison that you chose, and that each view recommends just what they do. site/src/dashboard.tests changes each setting, and reads every part of the page.
+- **At a call that panics.** No claim says that there's none. Where the compiler can't prove an index, a sum or a `require`, it's checked at run time. That goes for a lift never being negative, and for an average needing a basket.
+
+These are only tested too:
+
+- The two averages, the map's layout, the invented receipts, the address, and the message about picks that contradict each other.
+- All that's drawn, including the cut to five cards and 70 threads. No claim covers a view, so page tests read back the figures, the bars' lengths and places on the map, and compare them with plain counts in site/src/by_hand.tests.
 
 ## The code
 
-site/src/rules has plain functions, with no vars or views. site/src/dashboard.stet has the state, and site/src/views has each part of the page with its styles and tests.
+site/src/rules has plain functions, with no vars or views, and their longer proofs are in site/src/rules/proofs. site/src/dashboard.stet has the state, and site/src/views has each part of the page with its styles and tests.
 
 The page uses Stet's look, data table, MultiSelect, dialog, toasts, tooltips and icons. Stet has no part for charts here, so those are drawn by hand. Three parts that might have fitted were left:
 
