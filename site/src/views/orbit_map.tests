@@ -19,6 +19,15 @@ test "a thread runs between its pair, as thick as their lift, and a rare pair ha
   expect tab.count(css(".thread[id*=oysters]")) == 0
 }
 
+test "a strong pair has its thread, even if only one of its products recommends the other" {
+  tab = open_tab("/?batch=38&compare=setting&picks=ice_cream")
+  expect not tab.texts(css(".tile.recommended .name")).has("Champagne")
+  tab.visit("/?batch=38&compare=setting&picks=champagne")
+  expect tab.texts(css(".tile.recommended .name")).has("Ice cream")
+  tab.click("Clear picks")
+  expect tab.count(css(".thread[id*=champagne][id*=ice_cream]")) == 1
+}
+
 test "a click pulls companions in, to the rings that their lifts lie between" {
   lift = F64(receipts_with([:pasta, :marinara]).size) / expected_with(:pasta, :marinara)
   tab = open_tab("/")
