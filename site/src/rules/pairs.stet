@@ -36,6 +36,14 @@ pub spec fn has_true_figures(pair: Pair, baskets: [Basket], comparison: Comparis
     and pair.lift == lift_of(baskets, Picks.only(pair.first), comparison, pair.second)
 }
 
+// The two products are listed together, in either order, with at least this lift.
+pub spec fn is_listed(pairs: [Pair], one: Product, other: Product, lift: F64) -> Bool {
+  any pair in pairs {
+    ((pair.first == one and pair.second == other) or (pair.first == other and pair.second == one))
+      and pair.lift >= lift
+  }
+}
+
 // Each recommended pair once, from the highest lift to the lowest.
 pub fn recommended_pairs(baskets: [Basket], comparison: Comparison) -> List<Pair> {
   claim every pair in result { has_true_figures(pair, baskets, comparison) }
@@ -50,6 +58,21 @@ pub fn recommended_pairs(baskets: [Basket], comparison: Comparison) -> List<Pair
     every second: Product {
       if is_recommended_pair(baskets, comparison, first, second) {
         any pair in result { pair.first == first and pair.second == second }
+      }
+    }
+  }
+
+  // Whatever a click on one product would recommend is here, and doesn't look any weaker.
+  claim every picked: Product {
+    every companion: Product {
+      if picked != companion
+          and is_worth_recommending(baskets, Picks.only(picked), comparison, companion) {
+        is_listed(
+          result,
+          picked,
+          companion,
+          lift_of(baskets, Picks.only(picked), comparison, companion),
+        )
       }
     }
   }
