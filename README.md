@@ -22,7 +22,7 @@ Try Diapers. Try Champagne, whose highest lift is too rare to recommend. Or pick
 - **The total** that the overlap bars add up to is all 8,000 baskets. The matching ones are the highlighted bar.
 - **A basket's size** is its number of different products.
 - A picked category's own products aren't listed as its companions.
-- On the first screen, a pair has the lift that you'd see by picking the product that's named first, which is the earlier on the shelves. Picking the other gives a somewhat different one, since the comparable baskets differ. So a borderline pair that's only recommended that way round is left out.
+- On the first screen, a pair has the lift that you'd see by picking the product that's named first. Picking the other gives a somewhat different one, since the comparable baskets differ. A pair counts if either product recommends the other, and if both do, it's shown the way round that has the higher lift.
 
 ## Its rules
 
@@ -38,7 +38,7 @@ These are proved, for any receipts, picks and choice of "Lift against". The file
 | Each product that isn't picked is ranked once, from the highest lift to the lowest. Its lift is its true count over its expected count, or 0 if none is expected. | companions.stet |
 | A companion is recommended if, and only if, it's in at least 10 matching baskets, has a lift of at least 1.2, and is at least three standard deviations above chance. Any other verdict gives a true reason. | companions.stet |
 | Nothing is recommended that's seen no more often than expected, or that's in every basket, or for picks that match every basket. | lift_rule.stet |
-| The list behind the first screen has every recommended pair once, and no others, from the highest lift to the lowest. Each has its true lift and its true count, which is at least 10. | pairs.stet |
+| The list behind the first screen has every pair in which either product recommends the other, once, and no others, from the highest lift to the lowest. Each has the highest lift that it's recommended with, and its true count, which is at least 10. | pairs.stet |
 | Each basket is counted under its own size, hour and store, and each chart's counts add up to the number of baskets. The totals of products and of money are right. | profile.stet |
 
 Where the proofs stop:

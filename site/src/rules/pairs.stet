@@ -17,7 +17,7 @@ pub spec fn times_together(baskets: [Basket], one: Product, other: Product) -> I
   baskets.count(basket => basket.products.has(one) and basket.products.has(other))
 }
 
-// A pair is judged by picking whichever of the two comes first on the shelves.
+// Picking `first` recommends `second`. The other way round compares other baskets, and may differ.
 pub spec fn is_recommended_pair(
   baskets: [Basket],
   comparison: Comparison,
@@ -26,7 +26,7 @@ pub spec fn is_recommended_pair(
 ) -> Bool {
   opaque
 
-  Int(first) < Int(second) and is_worth_recommending(baskets, Picks.only(first), comparison, second)
+  first != second and is_worth_recommending(baskets, Picks.only(first), comparison, second)
 }
 
 pub spec fn has_true_figures(pair: Pair, baskets: [Basket], comparison: Comparison) -> Bool {
@@ -36,60 +36,48 @@ pub spec fn has_true_figures(pair: Pair, baskets: [Basket], comparison: Comparis
     and pair.lift == lift_of(baskets, Picks.only(pair.first), comparison, pair.second)
 }
 
-// The two products are listed together, in either order, with at least this lift.
-pub spec fn is_listed(pairs: [Pair], one: Product, other: Product, lift: F64) -> Bool {
-  any pair in pairs {
-    ((pair.first == one and pair.second == other) or (pair.first == other and pair.second == one))
-      and pair.lift >= lift
+pub spec fn is_between(pair: Pair, one: Product, other: Product) -> Bool {
+  (pair.first == one and pair.second == other) or (pair.first == other and pair.second == one)
+}
+
+// Whatever picking this product would recommend is among the pairs, and doesn't look any weaker.
+pub spec fn has_all_from(
+  picked: Product,
+  pairs: [Pair],
+  baskets: [Basket],
+  comparison: Comparison,
+) -> Bool {
+  every companion: Product {
+    if is_recommended_pair(baskets, comparison, picked, companion) {
+      any pair in pairs {
+        is_between(pair, picked, companion)
+          and pair.lift >= lift_of(baskets, Picks.only(picked), comparison, companion)
+      }
+    }
   }
 }
 
-// Each recommended pair once, from the highest lift to the lowest.
+// Each recommended pair once, the way round that's stronger, from the highest lift to the lowest.
 pub fn recommended_pairs(baskets: [Basket], comparison: Comparison) -> List<Pair> {
   claim every pair in result { has_true_figures(pair, baskets, comparison) }
   claim every pair in result { pair.seen >= 10 }
 
   // It has all of the recommended pairs, and no others.
+  claim every picked: Product { has_all_from(picked, result, baskets, comparison) }
   claim every pair in result {
     is_recommended_pair(baskets, comparison, pair.first, pair.second)
   }
 
-  claim every first: Product {
-    every second: Product {
-      if is_recommended_pair(baskets, comparison, first, second) {
-        any pair in result { pair.first == first and pair.second == second }
-      }
-    }
-  }
-
-  // Whatever a click on one product would recommend is here, and doesn't look any weaker.
-  claim every picked: Product {
-    every companion: Product {
-      if picked != companion
-          and is_worth_recommending(baskets, Picks.only(picked), comparison, companion) {
-        is_listed(
-          result,
-          picked,
-          companion,
-          lift_of(baskets, Picks.only(picked), comparison, companion),
-        )
-      }
-    }
-  }
-
   // None is given twice, in either order.
-  claim result.all_distinct(pair => (pair.first, pair.second))
-  claim every pair in result { Int(pair.first) < Int(pair.second) }
+  claim every at, pair in result {
+    every earlier in 0..at { not is_between(result[earlier], pair.first, pair.second) }
+  }
 
   claim every at in 1..result.size { result[at - 1].lift >= result[at].lift }
 
   var pairs = List<Pair>()
   for done, first in Product.all {
-    invariant every pair in pairs {
-      Int(pair.first) < done and is_sound(pair, baskets, comparison)
-    }
-
-    invariant pairs.all_distinct(pair => (pair.first, pair.second))
+    invariant every pair in pairs { is_sound(pair, baskets, comparison) }
     invariant every it: Product {
       if Int(it) < done { has_all_from(it, pairs, baskets, comparison) }
     }
@@ -97,21 +85,51 @@ pub fn recommended_pairs(baskets: [Basket], comparison: Comparison) -> List<Pair
     pairs += pairs_from(first, baskets, comparison)
   }
 
-  by_lift(pairs)
+  first_of_each(by_lift(pairs))
 }
 
 fn by_lift(take pairs: List<Pair>) -> List<Pair> {
   claim is_permutation(result, old pairs)
-  claim every at in 1..result.size { result[at - 1].lift >= result[at].lift }
+  claim is_strongest_first(result)
 
   pairs.sort_with((one, other) => one.lift > other.lift)
   pairs
 }
 
+fn first_of_each(pairs: [Pair]) -> List<Pair> {
+  proved require is_strongest_first(pairs)
+
+  claim is_strongest_first(result)
+  claim every kept in result {
+    any pair in pairs { identical(kept, pair) }
+  }
+
+  claim every pair in pairs {
+    any kept in result {
+      is_between(kept, pair.first, pair.second) and kept.lift >= pair.lift
+    }
+  }
+
+  claim every at, pair in result {
+    every earlier in 0..at { not is_between(result[earlier], pair.first, pair.second) }
+  }
+
+  var firsts = List<Pair>()
+  for pair in pairs {
+    if not firsts.any(it => it.is_same_as(pair)) { firsts.push(pair) }
+  }
+
+  firsts
+}
+
+fn Pair.is_same_as(self, other: Pair) -> Bool {
+  (@first, @second) == (other.first, other.second)
+    or (@second, @first) == (other.first, other.second)
+}
+
 fn pairs_from(first: Product, baskets: [Basket], comparison: Comparison) -> List<Pair> {
-  claim every pair in result { pair.first == first and is_sound(pair, baskets, comparison) }
+  claim every pair in result { is_sound(pair, baskets, comparison) }
   claim has_all_from(first, result, baskets, comparison)
-  claim result.all_distinct(pair => pair.second)
 
   picks = Picks.only(first)
   prove every it: Product {
@@ -119,7 +137,7 @@ fn pairs_from(first: Product, baskets: [Basket], comparison: Comparison) -> List
   }
 
   ranked = rank_companions(baskets, picks, comparison)
-  proof ranks_each_other_product_once(ranked, first, picks)
+  proof ranks_each_other_product(ranked, first, picks)
   prove every it in ranked { decides_its_pair(it, first, baskets, comparison) }
   pairs_among(first, ranked)
 }
@@ -127,23 +145,17 @@ fn pairs_from(first: Product, baskets: [Basket], comparison: Comparison) -> List
 fn pairs_among(first: Product, ranked: [Companion]) -> List<Pair> {
   claim every pair in result {
     any it in ranked {
-      makes_a_pair(first, it) and identical(pair, pair_with(first, it))
+      it.is_recommended() and identical(pair, pair_with(first, it))
     }
   }
 
   claim every it in ranked {
-    if makes_a_pair(first, it) {
-      any pair in result { pair.first == first and pair.second == it.product }
+    if it.is_recommended() {
+      any pair in result { identical(pair, pair_with(first, it)) }
     }
   }
 
-  claim if ranked.all_distinct(it => it.product) { result.all_distinct(pair => pair.second) }
-
-  ranked.filter(it => makes_a_pair(first, it)).map(it => pair_with(first, it))
-}
-
-fn makes_a_pair(first: Product, it: Companion) -> Bool {
-  it.is_recommended() and Int(it.product) > Int(first)
+  ranked.filter(it => it.is_recommended()).map(it => pair_with(first, it))
 }
 
 fn pair_with(first: Product, it: Companion) -> Pair {

@@ -10,10 +10,10 @@ test "the first screen has five pairs with their counts and lifts, and a click p
 
   // The rarest errands make the strongest pairs.
   expect names == [
-    "Champagne + Candles",
+    "Candles + Champagne",
+    "Champagne + Cake",
     "Cake + Candles",
-    "Cake + Champagne",
-    "Diapers + Wipes",
+    "Wipes + Diapers",
     "Buns + Charcoal",
   ]
   for at, name in names {
