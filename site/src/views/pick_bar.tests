@@ -40,3 +40,13 @@ test "a whole name comes before names that only contain it" {
   tab.press("enter")
   expect tab.texts(css(".pick")) == ["with Cola"]
 }
+
+test "typing a name that's already picked says so, and Enter adds nothing else" {
+  name = each("Pasta", "Cola")
+  tab = open_tab("/?picks=pasta.-cola")
+  tab.type(field, name)
+  offered = tab.texts(css(".floating-panel"))
+  tab.press("enter")
+  expect tab.texts(css(".pick")) == ["with Pasta", "without Cola"]
+  expect offered == ["You've already picked {name}."]
+}
