@@ -1,4 +1,5 @@
 import test_tabs { css, open_tab }
+import ../rules/catalog { Category }
 
 with test_tabs
 
@@ -49,4 +50,21 @@ test "typing a name that's already picked says so, and Enter adds nothing else" 
   tab.press("enter")
   expect tab.texts(css(".pick")) == ["with Pasta", "without Cola"]
   expect offered == ["You've already picked {name}."]
+}
+
+test "every name picks just what it names, however often it's typed, and is always on the shelves" {
+  set_time_limit(120s)
+  shelf = each(Category.all)
+  tab = open_tab("/")
+  for topic in [Topic.category(shelf)] + shelf.products().map(it => Topic.product(it)) {
+    for _ in 0..2 {
+      tab.type(field, topic.label().lower_ascii())
+      tab.press("enter")
+      expect tab.texts(css(".pick")) == ["with {topic.label()}"]
+    }
+
+    tab.type(field, topic.label().first_bytes(4))
+    expect not tab.is_visible("That isn't on the shelves.")
+    tab.click("Clear picks")
+  }
 }
