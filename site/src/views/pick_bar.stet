@@ -32,10 +32,17 @@ view PickField() {
 
   live found = topics_like(@search.trim())
 
+  // The list leaves out what's picked, so it can be empty even though something was found.
+  live why_empty = if @found.first() is some(topic) {
+    "You've already picked {topic.label()}."
+  } else {
+    "That isn't on the shelves."
+  }
+
   <MultiSelect
     aria-label="Find a product or category"
     placeholder="Find a product or category…"
-    no_options="That isn't on the shelves."
+    no_options={@why_empty}
     chosen={dashboard.picked.all.map(pick => option_for(pick.topic))}
     options={@found.map(option_for)}
     on.search={@search = value}
@@ -68,11 +75,17 @@ view FlipButton(pick: Pick) {
   </button>
 }
 
-// Names that begin with the search come first, so that "cola" finds Cola before Chocolate.
+// Names that begin with the search come first, so that "cola" finds Cola before Chocolate. Once
+// Cola is picked it finds nothing else, or Enter would add Chocolate.
 fn topics_like(search: Str) -> List<Topic> {
+  typed = text_search.fold(search)
+  for pick in dashboard.picked.all {
+    if text_search.fold(pick.topic.label()) == typed { return [pick.topic] }
+  }
+
   topics
     .filter(topic => text_search.contains(topic.label(), search))
-    .sorted_by(topic => not text_search.fold(topic.label()).starts_with(text_search.fold(search)))
+    .sorted_by(topic => not text_search.fold(topic.label()).starts_with(typed))
 }
 
 fn option_for(topic: Topic) -> Option { Option { value: topic.word(), label: topic.label() } }
