@@ -58,3 +58,10 @@ test "a product that no comparable basket holds has a dash for its lift" {
   expect is_unexpected.has(true)
   expect tab.texts(css("#ranking .lift")).map(it => it == "–") == is_unexpected
 }
+
+test "a lift that's too slight isn't shown as the 1.2× that would be enough" {
+  // Candles have 178 baskets for 146.9 expected, baguettes 480 for 402.4, and cereal 804 for 697.5.
+  tab = open_tab("/?picks=dairy")
+  expect tab.texts(css("#ranking .verdict"))[3..6] == ["Recommended", "Too slight", "Too slight"]
+  expect tab.texts(css("#ranking .lift"))[3..6] == ["1.2×", "1.19×", "1.15×"]
+}
