@@ -4,6 +4,7 @@ import test_tabs { BrowserTab, css, open_tab, role }
 import ./by_hand { expected_among, has_any, lift_among, named, share, together }
 import ./rules/basket { Basket }
 import ./rules/companions { Verdict }
+import ./views/wording { times }
 
 with test_tabs
 
@@ -94,7 +95,7 @@ fn check_map(tab: BrowserTab, ranking: [Companion]) {
     words = if it.seen == 0 {
       "in none of these baskets"
     } else {
-      "{it.lift.to_fixed(1)}×, in {baskets}. {verdict_words[Int(it.verdict)]}"
+      "{times(it.lift)}, in {baskets}. {verdict_words[Int(it.verdict)]}"
     }
 
     expect tab.attribute(css("#planet-{it.product.name}"), "aria-label")
@@ -111,7 +112,7 @@ fn check_table(tab: BrowserTab, ranking: [Companion]) {
       == rows.map(it => "{it.product.emoji} {it.product.label}")
     expect tab.texts(css("#ranking .verdict")) == rows.map(it => verdict_words[Int(it.verdict)])
     expect tab.texts(css("#ranking .lift"))
-      == rows.map(it => if it.expected == 0.0 { "–" } else { "{it.lift.to_fixed(1)}×" })
+      == rows.map(it => if it.expected == 0.0 { "–" } else { times(it.lift) })
   }
 }
 

@@ -1,4 +1,5 @@
 // How numbers and picks are put into words.
+import ../rules/companions { min_lift }
 
 // A share is never rounded to 0% or 100%, since those would say "none" and "all".
 pub fn percent(part: F64, whole: Int) -> Text {
@@ -24,7 +25,19 @@ pub fn hour_text(hour: Int) -> Text {
 
 expect [11, 12, 13].map(hour_text) == ["11 am", "noon", "1 pm"]
 
-pub fn times(lift: F64) -> Text { "{lift.to_fixed(1)}×" }
+// A lift is never rounded up to 1× or to min_lift, since its verdict would then seem to be wrong.
+pub fn times(lift: F64) -> Text {
+  rounded = lift.to_fixed(1)
+  for limit in [1.0, min_lift] {
+    if lift < limit and rounded == limit.to_fixed(1) {
+      return "{min(lift, limit - 0.01).to_fixed(2)}×"
+    }
+  }
+
+  "{rounded}×"
+}
+
+expect [0.94, 0.974, 1.0, 1.199, 1.24].map(times) == ["0.9×", "0.97×", "1.0×", "1.19×", "1.2×"]
 
 // A small estimate gets more digits, so that a lift can still be worked out from it.
 pub fn estimate(count: F64) -> Text {
