@@ -54,6 +54,13 @@ test "the chart of hours shows that croissants sell in the morning" {
   expect tab.texts(css("#hours .note")) == ["Busiest from 8 am to 9 am"]
 }
 
+test "no hour is called the busiest if others are as busy" {
+  these = receipts_with([:oysters, :champagne])
+  expect these.map(it => Int(it.hour)).sorted() == [15, 15, 16, 17, 17, 19, 19, 20]
+  expect open_tab("/?picks=oysters.champagne").texts(css("#hours .note"))
+    == ["3 hours tie for busiest"]
+}
+
 test "the chart of stores follows the picks" {
   names: List<Text> = ["High Street", "Station", "Campus", "Retail Park", "Harborside"]
   check_chart(open_croissants(), "stores", "width", names, it => Int(it.store))
