@@ -1,6 +1,6 @@
 import test_tabs { BrowserTab, css, open_tab }
 import ../by_hand { percent_in, receipts, receipts_with, share }
-import ../rules/basket { Basket }
+import ../rules/basket { Basket, Hour }
 
 with test_tabs
 
@@ -59,6 +59,16 @@ test "no hour is called the busiest if others are as busy" {
   expect these.map(it => Int(it.hour)).sorted() == [15, 15, 16, 17, 17, 19, 19, 20]
   expect open_tab("/?picks=oysters.champagne").texts(css("#hours .note"))
     == ["3 hours tie for busiest"]
+}
+
+test "an hour is named if, and only if, it has more baskets than every other" (hours: List<Hour>) {
+  words = busiest_hour(Profile.of(hours.map(hour => Basket(:campus, hour, 0))))
+  for hour in 7..=21 {
+    here = hours.count(it => it == hour)
+    is_busiest =
+      here > 0 and hours.all(other => other == hour or hours.count(it => it == other) < here)
+    expect words.contains("{hour_text(hour)} to {hour_text(hour + 1)}") == is_busiest
+  }
 }
 
 test "the chart of stores follows the picks" {
