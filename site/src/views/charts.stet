@@ -29,7 +29,7 @@ pub view Charts() {
     </figure>
     <figure id="hours">
       <figcaption>
-        <h2>"Hour"</h2><p class="note">"Busiest from {busiest_hour(@these)}"</p>
+        <h2>"Hour"</h2><p class="note">{busiest_hour(@these)}</p>
       </figcaption>
       <Columns bars={bars_of(@these.by_hour, @all.by_hour, at => hour_label(first_hour + at))}/>
     </figure>
@@ -116,5 +116,7 @@ fn store_label(store: Store) -> Label { Label { name: store.label, tick: store.l
 
 fn busiest_hour(profile: Profile) -> Text {
   at = profile.by_hour.find_max_by(count => count) else panic("the stores do open")
-  hour_label(first_hour + at).name
+  tied = profile.by_hour.count(count => count == profile.by_hour[at])
+  if tied > 1 { return "{tied} hours tie for busiest" }
+  "Busiest from {hour_label(first_hour + at).name}"
 }
