@@ -1,4 +1,4 @@
-import test_tabs { BrowserTab, css, open_tab }
+import test_tabs { BrowserTab, css, open_tab, role, wait }
 import ../by_hand { percent_in, receipts, receipts_with, share }
 import ../rules/basket { Basket, Hour }
 
@@ -74,4 +74,14 @@ test "an hour is named if, and only if, it has more baskets than every other" (h
 test "the chart of stores follows the picks" {
   names: List<Text> = ["High Street", "Station", "Campus", "Retail Park", "Harborside"]
   check_chart(open_croissants(), "stores", "width", names, it => Int(it.store))
+}
+
+test "the keyboard shows a bar's figures, as the pointer does" {
+  singles = receipts().count(it => it.products.size == 1)
+  tab = open_tab("/")
+  tab.press_in("See what sells with Candles", "tab")
+  wait(1s)
+  expect tab.texts(role(:tooltip)) == [
+    "1 product: {singles} baskets, {share(singles, 8000)} of these and {share(singles, 8000)} overall",
+  ]
 }
