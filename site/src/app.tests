@@ -1,4 +1,4 @@
-import test_tabs { css, open_tab }
+import test_tabs { css, open_tab, role }
 
 with test_tabs
 
@@ -16,6 +16,19 @@ test "a product stays under the finger when it's picked, ready for a second tap"
   before = tab.bounding_box(css("#shelf-garlic"))
   tab.click(css("#shelf-garlic"))
   expect tab.bounding_box(css("#shelf-garlic")) == before
+}
+
+test "Tab stops at everything that has a tooltip" {
+  set_time_limit(120s)
+  tab = open_tab("/?picks=pasta.-produce")
+  var reached = 0
+  tab.focus("Lift against")
+  while not tab.is_focused(role(:button, "Next page")) {
+    tab.press("tab")
+    reached += tab.count(css("[data-tip]:focus"))
+  }
+
+  expect reached == tab.count(css("[data-tip]"))
 }
 
 test "clicking and typing at random breaks nothing" {
