@@ -49,7 +49,7 @@ view Columns(bars: [Bar]) {
 
   <div class="upright">
     for at, bar in bars {
-      <div class="bar" role="img" aria-label={bar.tip} data-tip={bar.tip}>
+      <div class="bar" role="img" tabindex="0" aria-label={bar.tip} data-tip={bar.tip}>
         <div class="track">
           <div class="usual" style.height="{bar.usual_length.round_to(1)}%"></div>
           <div class="fill" style.height="{bar.length.round_to(1)}%">
@@ -65,7 +65,7 @@ view Columns(bars: [Bar]) {
 view Rows(bars: [Bar]) {
   <div class="sideways">
     for bar in bars {
-      <div class="bar" role="img" aria-label={bar.tip} data-tip={bar.tip}>
+      <div class="bar" role="img" tabindex="0" aria-label={bar.tip} data-tip={bar.tip}>
         <span>{bar.tick}</span>
         <div class="track">
           <div class="usual" style.width="{bar.usual_length.round_to(1)}%"></div>
