@@ -1,4 +1,4 @@
-import test_tabs { css, open_tab, role }
+import test_tabs { BrowserTab, css, open_tab, role }
 
 with test_tabs
 
@@ -29,6 +29,20 @@ test "Tab stops at everything that has a tooltip" {
   }
 
   expect reached == tab.count(css("[data-tip]"))
+}
+
+fn is_focus_below_picks(tab: BrowserTab) -> Bool {
+  bar = tab.bounding_box(css(".pick-bar"))
+  tab.bounding_box(css(":focus")).y >= bar.y + bar.height
+}
+
+test "in a narrow window, a shelf that gets the focus comes out from under the bar of picks" {
+  tab = open_tab("/")
+  tab.resize(800, 500)
+  tab.scroll_by(css("h1"), 0.0, tab.bounding_box(css("#shelf-produce")).y - 40.0)
+  tab.press_in("Find a product or category", "tab")
+  expect tab.is_focused("Produce")
+  expect is_focus_below_picks(tab)
 }
 
 test "clicking and typing at random breaks nothing" {
