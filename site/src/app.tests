@@ -45,6 +45,17 @@ test "in a narrow window, a shelf that gets the focus comes out from under the b
   expect is_focus_below_picks(tab)
 }
 
+test "tabbing back up the whole page never leaves the focus under the bar of picks" {
+  set_time_limit(240s)
+  tab = open_tab("/?picks=pasta.-produce.-drinks.-snacks")
+  tab.resize(each(390, 800, 1280), 500)
+  tab.focus(role(:button, "Next page"))
+  while not tab.is_focused(css("#shelf-produce")) {
+    tab.press("shift+tab")
+    expect is_focus_below_picks(tab)
+  }
+}
+
 test "clicking and typing at random breaks nothing" {
   set_time_limit(120s)
   open_tab(each("/", "/?picks=oysters", "/?picks=milk.-dairy")).run_random_steps(40)
