@@ -16,7 +16,7 @@
 }
 
 /* This keeps whatever has the focus from under the bar of picks. */
-main * { scroll-margin-top: 7.5rem }
+.floor * { scroll-margin-top: 7.5rem }
 
 body { background: var(--paper); font-variant-numeric: tabular-nums }
 
