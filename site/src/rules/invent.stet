@@ -15,11 +15,18 @@ const errand_weights: List<F64> = errands.map(errand => errand.weight)
 const appeals: List<F64> = Product.all.map(product => product.appeal)
 
 pub fn invent_receipts(seed: Int, count: Size) -> List<Basket> {
+  claim result.size == count
+
+  // The chart of sizes has no bar for an empty basket, so it would leave one out.
+  claim every basket in result { not basket.products.is_empty() }
+
   var rng = random.new(seed)
   List.filled_by(count, _ => invent_basket(edit rng))
 }
 
 fn invent_basket(edit rng: Rng) -> Basket {
+  claim not result.products.is_empty()
+
   errand = errands[draw(edit rng, errand_weights)]
   store = draw_store(edit rng, errand)
   hour = draw_hour(edit rng, errand)
