@@ -14,3 +14,8 @@ test "a damaged link keeps what makes sense" {
   expect read_picks("pasta..caviar.-.drinks.--tea.-drinks").all
     == [required(:product(:pasta)), excluded(:category(:drinks))]
 }
+
+test "a link with too many picks keeps its first six" {
+  expect write_picks(read_picks("milk.eggs.-tea.rice.soap.dairy.beer.-milk"))
+    == "-milk.eggs.-tea.rice.soap.dairy"
+}
