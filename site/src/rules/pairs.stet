@@ -77,6 +77,7 @@ pub fn recommended_pairs(baskets: [Basket], comparison: Comparison) -> List<Pair
 
   var pairs = List<Pair>()
   for done, first in Product.all {
+    // The pairs so far are just those that the earlier products recommend.
     invariant every pair in pairs { is_sound(pair, baskets, comparison) }
     invariant every it: Product {
       if Int(it) < done { has_all_from(it, pairs, baskets, comparison) }

@@ -29,8 +29,6 @@ proof fn ranks_each_other_product(ranked: [Companion], first: Product, picks: Pi
   prove every product: Product { product == first or others.has(product) } by {
     catalog_has(product)
   }
-
-  prove every product: Product { product == first or products.has(product) }
 }
 
 // The pair is sound if the companion is recommended, and isn't wanted otherwise.
