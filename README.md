@@ -10,15 +10,15 @@ A dashboard for a grocer who's planning promotions. It invents 8,000 receipts fr
 
 Click a product or a category on the shelves to require it, again to exclude it, and again to let it go. You can also type its name. Up to six things can be picked at once.
 
-The best companions come first. On the round map they're pulled toward your picks, and the table at the foot has every product's figures. Between them are charts of basket size, hour and store, the exact overlaps among your picks, which can be clicked, and the receipts themselves. Back undoes a click, and a copied address shows the same thing to someone else.
+The best companions come first. On the round map they're pulled toward your picks, and the table at the foot has every product's figures. Between them are charts of basket size, hour and store, the exact overlaps among your picks, which can be clicked, and the receipts themselves. Point at a chart's bar, or tab to it, for its figures. Back undoes a click, and a copied address shows the same thing to someone else.
 
 Try Diapers. Try Champagne, whose highest lift is too rare to recommend. Or pick Soap and set "Lift against" to "All baskets", to see how many false companions a full cart makes.
 
 ## What the brief left open
 
-- **Lift** is the number of matching baskets that hold a product, over the number that comparable baskets lead you to expect.
+- **Lift** is the number of matching baskets that hold a product, over the number that comparable baskets lead you to expect. It's shown with one decimal, or with two where one would round it up to 1.0 or 1.2.
 - **Comparable baskets** have as many products, not counting picked ones, and include the matching baskets. "Lift against" can also match the store and the time of day, which changes at noon and 5 pm, or match nothing.
-- **A handful** is fewer than 10. To be recommended, a companion also needs a lift of 1.2, and a count that's three standard deviations above chance. That makes flukes rare, but not impossible.
+- **A handful** is fewer than 10. To be recommended, a companion also needs a lift of 1.2, and a count that's three standard deviations above chance. Flukes still get through: on 8,000 baskets that are filled blindly, about one product in twelve gets a companion.
 - **The total** that the overlap bars add up to is all 8,000 baskets. The matching ones are the highlighted bar.
 - **A basket's size** is its number of different products.
 - A picked category's own products aren't listed as its companions.
@@ -36,10 +36,11 @@ These are proved, for any receipts, picks and choice of "Lift against". The file
 | Each basket is in exactly one overlap bar, each bar counts just its own, and the bars add up to the total. The largest comes first, none is empty, and a bar's picks match just its baskets. | overlaps.stet |
 | A product's expected count comes from just the comparable baskets, as they're described above. | baseline.stet |
 | Each product that isn't picked is ranked once, from the highest lift to the lowest. Its lift is its true count over its expected count, or 0 if none is expected. | companions.stet |
-| A companion is recommended if, and only if, it's in at least 10 matching baskets, has a lift of at least 1.2, and is at least three standard deviations above chance. Any other verdict gives a true reason. | companions.stet |
+| A companion is recommended if, and only if, it's in at least 10 matching baskets, has a lift of at least 1.2, and is at least three standard deviations above chance. The other verdicts follow from the same limits, and "Less often" from three standard deviations below chance, however few the baskets. | companions.stet |
 | Nothing is recommended that's seen no more often than expected, or that's in every basket, or for picks that match every basket. | lift_rule.stet |
 | The list behind the first screen has every pair in which either product recommends the other, once, and no others, from the highest lift to the lowest. Each has the highest lift that it's recommended with, and its true count, which is at least 10. | pairs.stet |
 | Each basket is counted under its own size, hour and store, and each chart's counts add up to the number of baskets. The totals of products and of money are right. | profile.stet |
+| No invented receipt is empty, so the chart of sizes loses none by starting at 1. | invent.stet |
 
 Where the proofs stop:
 
@@ -49,8 +50,9 @@ Where the proofs stop:
 
 These are only tested too:
 
-- The two averages, the map's layout, the invented receipts, the address, and the message about picks that contradict each other.
+- The two averages, the busiest hour, how a lift is rounded, the map's layout, what's on the invented receipts, the address, the search by name, and the message about picks that contradict each other.
 - All that's drawn, including the cut to five cards and 70 threads. No claim covers a view, so page tests read back the figures, the bars' lengths and places on the map, and compare them with plain counts in site/src/by_hand.tests.
+- That Tab reaches every tooltip, and that the focus stays clear of the bar of picks.
 
 ## The code
 

@@ -141,7 +141,7 @@ const birthday = Errand {
   list: [(:cake, 0.85), (:candles, 0.65), (:ice_cream, 0.5), (:cola, 0.35), (:champagne, 0.2)],
 }
 
-// This one is so rare that its pairs have a huge lift and too few sightings to be recommended.
+// This one is so rare that its pairs have a huge lift, and seldom enough sightings to recommend.
 const anniversary = Errand {
   weight: 0.06,
   peak_hour: 18.0,
