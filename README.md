@@ -14,6 +14,18 @@ The best companions come first. On the round map they're pulled toward your pick
 
 Try Diapers. Try Champagne, whose highest lift is too rare to recommend. Or pick Soap and set "Lift against" to "All baskets", to see how many false companions a full cart makes.
 
+## Planning promotions
+
+With nothing picked, the table at the foot lists every recommended pair, from the highest extra sales. Add a pair to the plan from there, or require one product and add any of its recommended companions. The plan is below the table, and "Plan" in the bar of picks goes to it.
+
+- **Extra baskets** are those that hold both products, less those expected by chance. **Extra sales** are the extra baskets times the sum of both prices. Both are rounded only as they're shown, so the table sorts by the exact figures.
+- **The plan** holds up to twelve promotions, in the order added. A pair is the same either way round, and is in it once. Each has a discount from 5% to 50% in steps of 5, one or more stores, and a time: all day, before noon, from noon to 5 pm, or from 5 pm.
+- **A promotion runs** if either product recommends the other among just the baskets of its stores and time, under the current "Lift against". If both do, it shows the higher lift. Picks make no difference.
+- **Otherwise it's on hold,** and discounts nothing. The two ways round can fall short for different reasons, and it gives the first that applies of: too slight, could be chance, too few, less often.
+- **The cost.** A running promotion takes its discount off both prices in each of its baskets that holds both. Each amount is rounded to the nearest cent, halves up. A product on a receipt gets only the highest percentage that applies, and that promotion bears the cost, or the earlier one in a tie. **The reach** is the number of baskets that get any discount.
+- **The address** has the plan, as in `?plan=wine-pasta-25-evening-station-campus`, with a dot between promotions. One is skipped whole if any part of it makes no sense, if it repeats a pair, or if it would be the thirteenth.
+- **"Download plan"** saves a CSV with a line for each promotion. The discount is a plain percentage, such as 25, and the lift is blank for one that's on hold.
+
 ## What the brief left open
 
 - **Lift** is the number of matching baskets that hold a product, over the number that comparable baskets lead you to expect. It's shown with one decimal, or with two where one would round it up to 1.0 or 1.2.
@@ -21,6 +33,7 @@ Try Diapers. Try Champagne, whose highest lift is too rare to recommend. Or pick
 - **A handful** is fewer than 10. To be recommended, a companion also needs a lift of 1.2, and a count that's three standard deviations above chance. Flukes still get through: on 8,000 baskets that are filled blindly, about one product in twelve gets a companion.
 - **The total** that the overlap bars add up to is all 8,000 baskets. The matching ones are the highlighted bar.
 - **A basket's size** is its number of different products.
+- With only exclusions picked, the cards are headed "More common in these baskets", since they're no pairs to promote.
 - A picked category's own products aren't listed as its companions.
 - On the first screen, a pair has the lift that you'd see by picking the product that's named first. Picking the other gives a somewhat different one, since the comparable baskets differ. A pair counts if either product recommends the other, and if both do, it's shown the way round that has the higher lift.
 
