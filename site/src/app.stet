@@ -5,6 +5,7 @@ import ./views/charts { Charts }
 import ./views/findings { Findings }
 import ./views/orbit_map { OrbitMap }
 import ./views/overlap_chart { OverlapChart }
+import ./views/pair_table { PairTable }
 import ./views/pick_bar { PickBar }
 import ./views/ranking { Ranking }
 import ./views/receipts { Receipts }
@@ -37,6 +38,6 @@ view Answers() {
       <OverlapChart/>
       if @has_baskets { <Receipts/> }
     </div>
-    if @has_baskets and not dashboard.picked.all.is_empty() { <Ranking/> }
+    if dashboard.picked.all.is_empty() { <PairTable/> } else if @has_baskets { <Ranking/> }
   </main>
 }

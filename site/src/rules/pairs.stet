@@ -3,15 +3,22 @@ import ./baseline { Comparison }
 import ./basket { Basket }
 import ./catalog { Product }
 import ./companions { Companion, Lift, rank_companions }
-import ./lift_rule { is_worth_recommending, lift_of, times_seen }
+import ./lift_rule { expected_by_chance, is_worth_recommending, lift_of, times_seen }
 import ./picks { Pick, Picks }
 
 part proofs/pairs
 
-// `lift` is that of `second` when `first` is the only pick.
-pub data Pair { first: Product, second: Product, seen: Int, lift: Lift }
+// `expected` and `lift` are those of `second` when `first` is the only pick.
+pub data Pair { first: Product, second: Product, seen: Int, expected: F64, lift: Lift }
 
 pub fn Pair.has(self, product: Product) -> Bool { @first == product or @second == product }
+
+pub fn Pair.extra_baskets(self) -> F64 { F64(@seen) - @expected }
+
+// In dollars.
+pub fn Pair.extra_sales(self) -> F64 {
+  @extra_baskets() * F64((@first.price + @second.price).units) / 100.0
+}
 
 pub spec fn times_together(baskets: [Basket], one: Product, other: Product) -> Int {
   baskets.count(basket => basket.products.has(one) and basket.products.has(other))
@@ -32,7 +39,9 @@ pub spec fn is_recommended_pair(
 pub spec fn has_true_figures(pair: Pair, baskets: [Basket], comparison: Comparison) -> Bool {
   opaque
 
+  by_chance = expected_by_chance(baskets, Picks.only(pair.first), comparison, pair.second)
   pair.seen == times_together(baskets, pair.first, pair.second)
+    and identical(pair.expected, by_chance.count)
     and pair.lift == lift_of(baskets, Picks.only(pair.first), comparison, pair.second)
 }
 
@@ -160,5 +169,5 @@ fn pairs_among(first: Product, ranked: [Companion]) -> List<Pair> {
 }
 
 fn pair_with(first: Product, it: Companion) -> Pair {
-  Pair { first, second: it.product, seen: it.seen, lift: it.lift }
+  Pair { first, second: it.product, seen: it.seen, expected: it.expected, lift: it.lift }
 }

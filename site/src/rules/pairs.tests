@@ -18,3 +18,12 @@ test "pairs that tie are all kept, in the shelves' order, and an empty shop has 
     == [(:bread, :cheese, 10, 100.0), (:bread, :wine, 10, 100.0), (:cheese, :wine, 10, 100.0)]
   expect recommended_pairs([], :size).is_empty()
 }
+
+test "a pair's extra sales are its unrounded extra baskets at both prices" {
+  // Chance would put wine and cheese together in 30 × 25 / 1,000 baskets, and they cost $17.48.
+  baskets =
+    copies(20, [:wine, :cheese]) + copies(10, [:wine]) + copies(5, [:cheese]) + copies(965, [:soap])
+  expect recommended_pairs(baskets, :everything)
+      .map(it => (it.extra_baskets().to_fixed(2), it.extra_sales().to_fixed(2)))
+    == [("19.25", "336.49")]
+}

@@ -3,7 +3,7 @@ import ../dashboard
 import ../rules/companions { Companion, min_sightings }
 import ../rules/pairs { Pair }
 import ../rules/picks { Pick, Picks }
-import ./wording { baskets_text, percent, times }
+import ./wording { baskets_text, pair_name, percent, times }
 
 const card_count = 5
 
@@ -35,7 +35,7 @@ view PairCard(pair: Pair) {
   <button class="plain find" on.click={dashboard.show(Picks.requiring([pair.first, pair.second]))}>
     <span class="emoji" aria-hidden="true">"{pair.first.emoji}{pair.second.emoji}"</span>
     <span class="lift">{times(pair.lift)}</span>
-    <b class="name">"{pair.first.label} + {pair.second.label}"</b>
+    <b class="name">{pair_name(pair.first, pair.second)}</b>
     <span class="detail">"Together in {baskets_text(pair.seen)}"</span>
   </button>
 }

@@ -1,4 +1,5 @@
 // How numbers and picks are put into words.
+import ../rules/catalog { Product }
 import ../rules/companions { min_lift }
 
 // A share is never rounded to 0% or 100%, since those would say "none" and "all".
@@ -45,3 +46,9 @@ pub fn estimate(count: F64) -> Text {
 }
 
 expect [0.0576, 25.34].map(estimate) == ["0.058", "25.3"]
+
+pub fn whole_number(amount: F64) -> Text { amount.to_fixed(0).with_commas() }
+
+expect [253.4, 4429.9].map(whole_number) == ["253", "4,430"]
+
+pub fn pair_name(first: Product, second: Product) -> Text { "{first.label} + {second.label}" }

@@ -1,0 +1,86 @@
+// Every recommended pair, and what it's worth.
+import fields
+import extra/data_table { Query }
+import ../dashboard
+import ../rules/catalog { Product }
+import ../rules/pairs { Pair }
+import ./wording { pair_name, times, whole_number }
+
+// The table sorts by a row's fields, so the pair's name and its extras have to be some.
+data Row {
+  name: Text,
+  first: Product,
+  second: Product,
+  lift: F64,
+  seen: Int,
+  extra_baskets: F64,
+  extra_sales: F64,
+}
+
+Row is fields.Fields
+
+pub view PairTable() {
+  var query = Query { page_size: 10 }
+
+  live columns = [
+    data_table.column("name", "Pair"),
+    data_table.column("lift", "Lift", cell_class: "card-top"),
+    data_table.column("seen", "Baskets together"),
+    data_table.column("extra_baskets", "Extra baskets"),
+    data_table.column("extra_sales", "Extra sales"),
+  ]
+  live rows = dashboard.best_pairs.map(row_of)
+  live table = data_table.table(
+    @rows,
+    row => row.name,
+    @columns,
+    @query,
+    default_sort: "-extra_sales",
+    on.query: @query = value,
+  )
+
+  // A new list is read from its top.
+  task turn_to_first_page {
+    restart on dashboard.best_pairs
+
+    @query.page = 1
+  }
+
+  <section class="panel" id="pairs" tabindex="-1">
+    <header>
+      <h2>"Every pair, and what it's worth"</h2>
+      <p class="note">
+        "Extra baskets are those beyond what chance would give, and extra sales are both prices in each."
+      </p>
+    </header>
+    <data_table.Table table={@table} label="Recommended pairs">
+      view cell(row, field) { <Cell row={row} field={field}/> }
+    </data_table.Table>
+    <data_table.Footer table={@table}/>
+  </section>
+}
+
+view Cell(row: Row, field: Str) {
+  match field {
+    "name" => <span class="pair">
+      <span aria-hidden="true">"{row.first.emoji}{row.second.emoji} "</span>
+      <span class="name">{row.name}</span>
+    </span>
+    "lift" => <span class="lift">{times(row.lift)}</span>
+    "seen" => <span class="seen">{row.seen.with_commas()}</span>
+    "extra_baskets" => <span class="extra-baskets">{whole_number(row.extra_baskets)}</span>
+    else => <b class="extra-sales">"${whole_number(row.extra_sales)}"</b>
+  }
+}
+
+fn row_of(pair: Pair) -> Row {
+  Row {
+    name: pair_name(pair.first, pair.second),
+    first: pair.first,
+    second: pair.second,
+    lift: pair.lift,
+    seen: pair.seen,
+    extra_baskets: pair.extra_baskets(),
+    extra_sales: pair.extra_sales(),
+  }
+}
