@@ -1,6 +1,8 @@
-// Picks as they're written in the page's address, such as "pasta.-drinks".
-import ./catalog { Topic }
+// Picks and the plan as they're written in the page's address, such as "pasta.-drinks" and
+// "wine-cheese-10-all_day-station.wine-pasta-25-evening-station-campus".
+import ./catalog { Product, Store, Topic }
 import ./picks { Pick, Picks }
+import ./plan { Percent, Plan, Promotion, Stores, Time }
 
 pub fn write_picks(picks: Picks) -> Text {
   picks.all
@@ -17,4 +19,32 @@ fn read_pick(word: Str) -> Pick? {
   name = word.strip_prefix("-") else word
   topic = try Topic.from_word(name)
   Pick { topic, is_required: name == word }
+}
+
+pub fn write_plan(planned: Plan) -> Text { planned.all.map(write_promotion).join(".") }
+
+fn write_promotion(it: Promotion) -> Text {
+  stores = it.store_list().map(store => store.name).join("-")
+  "{it.first.name}-{it.second.name}-{it.percent}-{it.time.name}-{stores}"
+}
+
+// A promotion is skipped whole if any part of it makes no sense.
+pub fn read_plan(text: Str) -> Plan {
+  Plan.of(text.split('.').list().filter_map(part => read_promotion(part)))
+}
+
+fn read_promotion(text: Str) -> Promotion? {
+  words = text.split('-').list()
+  [one, other, percent, time, ..] = words else return none
+  (first, second) = (try Product.from_name(one), try Product.from_name(other))
+  if first == second { return none }
+  var stores = Set<Store>()
+  for word in words[4..] { stores.add(try Store.from_name(word)) }
+  Promotion {
+    first,
+    second,
+    percent: try Percent.of(try percent.to_int()),
+    stores: try Stores.of(stores),
+    time: try Time.from_name(time),
+  }
 }

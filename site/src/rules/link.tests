@@ -19,3 +19,40 @@ test "a link with too many picks keeps its first six" {
   expect write_picks(read_picks("milk.eggs.-tea.rice.soap.dairy.beer.-milk"))
     == "-milk.eggs.-tea.rice.soap.dairy"
 }
+
+test "a plan reads back from a link" (wanted: List<Promotion>) {
+  planned = Plan.of(wanted)
+  expect read_plan(write_plan(planned)) == planned
+}
+
+test "a promotion that makes no sense, or repeats a pair, is skipped, and its neighbors are kept" {
+  damaged = each(
+    "",
+    "tea",
+    "tea-tea-10-all_day-campus",
+    "tea-caviar-10-all_day-campus",
+    "tea-dairy-10-all_day-campus",
+    "tea-honey-0-all_day-campus",
+    "tea-honey-12-all_day-campus",
+    "tea-honey-55-all_day-campus",
+    "tea-honey--10-all_day-campus",
+    "tea-honey-99999999999999999999-all_day-campus",
+    "tea-honey-10-night-campus",
+    "tea-honey-10-all_day",
+    "tea-honey-10-all_day-",
+    "tea-honey-10-all_day-campus-moon",
+    "cheese-wine-50-morning-campus",
+  )
+  (before, after) = ("wine-cheese-10-all_day-station", "tea-honey-25-evening-station-campus")
+  expect write_plan(read_plan("{before}.{damaged}.{after}")) == "{before}.{after}"
+}
+
+test "a link with too many promotions keeps the first twelve that make sense" {
+  written = Product.all[..14].map(it => "wine-{it.name}-5-morning-campus")
+  expect write_plan(read_plan("junk.{written[0]}.{written.join(".")}")) == written[..12].join(".")
+}
+
+test "a store that's named twice counts once" {
+  expect write_plan(read_plan("tea-honey-5-morning-campus-station-campus"))
+    == "tea-honey-5-morning-station-campus"
+}
