@@ -20,7 +20,7 @@ pub table Comparison | label: Str {
 // The number of baskets that chance would put a product in, and how much that number would vary.
 pub data Expectation { count: F64 = 0.0, variance: F64 = 0.0 }
 
-type TimeOfDay = morning | afternoon | evening
+pub type TimeOfDay = morning | afternoon | evening
 
 // What comparable baskets have in common. A part that isn't compared is none.
 data Likeness { size: Int? = none, store: Store? = none, time: TimeOfDay? = none }
@@ -88,6 +88,6 @@ fn likeness(basket: Basket, picks: Picks, comparison: Comparison) -> Likeness {
   }
 }
 
-fn time_of_day(hour: Hour) -> TimeOfDay {
+pub fn time_of_day(hour: Hour) -> TimeOfDay {
   if hour < 12 { :morning } else if hour < 17 { :afternoon } else { :evening }
 }

@@ -86,6 +86,21 @@ pub fn rank_companions(baskets: [Basket], picks: Picks, comparison: Comparison) 
   ranked
 }
 
+// One product's row of that ranking.
+pub fn judge_one(
+  product: Product,
+  baskets: [Basket],
+  picks: Picks,
+  comparison: Comparison,
+) -> Companion {
+  claim result.seen == times_seen(baskets, picks, product)
+  claim result.lift == lift_of(baskets, picks, comparison, product)
+  claim result.is_recommended() == is_worth_recommending(baskets, picks, comparison, product)
+  claim has_true_verdict(result, deviations_of(baskets, picks, comparison, product))
+
+  judge_each([product], baskets, picks, comparison)[0]
+}
+
 fn judge_each(
   products: [Product],
   baskets: [Basket],

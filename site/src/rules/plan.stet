@@ -1,4 +1,6 @@
 // The promotions that the grocer has planned.
+import ./baseline { time_of_day }
+import ./basket { Basket }
 import ./catalog { Product, Store }
 
 pub const max_promotions = 12
@@ -30,6 +32,27 @@ pub fn Promotion.is_on(self, one: Product, other: Product) -> Bool {
 
 // In the catalog's order.
 pub fn Promotion.store_list(self) -> List<Store> { Store.all.filter(store => @stores.has(store)) }
+
+// Whether the basket is from the promotion's stores and time, whatever it holds.
+pub fn Promotion.covers(self, basket: Basket) -> Bool {
+  claim result == is_own_basket(self, basket)
+
+  @stores.has(basket.store) and match @time {
+    :all_day => true
+    :morning => time_of_day(basket.hour) == :morning
+    :afternoon => time_of_day(basket.hour) == :afternoon
+    :evening => time_of_day(basket.hour) == :evening
+  }
+}
+
+pub spec fn is_own_basket(promotion: Promotion, basket: Basket) -> Bool {
+  promotion.stores.has(basket.store) and match promotion.time {
+    :all_day => true
+    :morning => basket.hour < 12
+    :afternoon => 12 <= basket.hour < 17
+    :evening => basket.hour >= 17
+  }
+}
 
 pub spec fn are_one_pair(one: Promotion, other: Promotion) -> Bool {
   (one.first == other.first and one.second == other.second)

@@ -1,0 +1,64 @@
+// Whether a promotion runs. It's judged like a pair on the first screen, as if the baskets from its
+// stores and time were the only ones.
+import ./baseline { Comparison }
+import ./basket { Basket }
+import ./companions { Companion, Lift, Verdict, judge_one }
+import ./lift_rule { lift_of }
+import ./pairs { is_recommended_pair, times_together }
+import ./picks { Picks }
+import ./plan { Promotion, is_own_basket }
+
+pub type Status = running(lift: Lift) | on_hold(reason: Verdict)
+
+// `seen` is the number of the promotion's own baskets that hold both products.
+pub data Judged { promotion: Promotion, seen: Int, status: Status }
+
+pub fn Judged.is_running(self) -> Bool { @status is :running(_) }
+
+pub spec fn own_baskets(promotion: Promotion, baskets: [Basket]) -> [Basket] {
+  baskets.filter(basket => is_own_basket(promotion, basket))
+}
+
+pub fn judge_promotion(promotion: Promotion, baskets: [Basket], comparison: Comparison) -> Judged {
+  spec own = own_baskets(promotion, baskets)
+  spec forward = is_recommended_pair(own, comparison, promotion.first, promotion.second)
+  spec backward = is_recommended_pair(own, comparison, promotion.second, promotion.first)
+  spec forward_lift = lift_of(own, Picks.only(promotion.first), comparison, promotion.second)
+  spec backward_lift = lift_of(own, Picks.only(promotion.second), comparison, promotion.first)
+
+  claim identical(result.promotion, promotion)
+  claim result.seen == times_together(own, promotion.first, promotion.second)
+  claim result.is_running() == (forward or backward)
+
+  // Its lift is the highest that it's recommended with.
+  claim if result.status is :running(lift) {
+    ((forward and lift == forward_lift) or (backward and lift == backward_lift))
+      and (not forward or lift >= forward_lift)
+      and (not backward or lift >= backward_lift)
+  }
+
+  // Whatever the rule above becomes, it never runs on a handful of its own baskets.
+  claim if result.is_running() {
+    baskets.count(it => {
+      is_own_basket(promotion, it)
+        and it.products.has(promotion.first)
+        and it.products.has(promotion.second)
+    }) >= 10
+  }
+
+  covered = baskets.filter(basket => promotion.covers(basket))
+  one = judge_one(promotion.second, covered, Picks.only(promotion.first), comparison)
+  other = judge_one(promotion.first, covered, Picks.only(promotion.second), comparison)
+  best = if is_stronger(other, one) { other } else { one }
+  status = if best.is_recommended() { Status.running(best.lift) } else { :on_hold(best.verdict) }
+  Judged { promotion, seen: best.seen, status }
+}
+
+// Verdicts are listed from the best to the worst.
+fn is_stronger(one: Companion, other: Companion) -> Bool {
+  if one.verdict == other.verdict {
+    one.lift > other.lift
+  } else {
+    Int(one.verdict) < Int(other.verdict)
+  }
+}
