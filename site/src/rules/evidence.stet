@@ -15,6 +15,13 @@ pub data Judged { promotion: Promotion, seen: Int, status: Status }
 
 pub fn Judged.is_running(self) -> Bool { @status is :running(_) }
 
+pub fn Judged.applies(self, basket: Basket) -> Bool {
+  @is_running()
+    and basket.products.has(@promotion.first)
+    and basket.products.has(@promotion.second)
+    and @promotion.covers(basket)
+}
+
 pub spec fn own_baskets(promotion: Promotion, baskets: [Basket]) -> [Basket] {
   baskets.filter(basket => is_own_basket(promotion, basket))
 }

@@ -30,6 +30,8 @@ pub fn Promotion.is_on(self, one: Product, other: Product) -> Bool {
   (@first, @second) == (one, other) or (@second, @first) == (one, other)
 }
 
+pub fn Promotion.has(self, product: Product) -> Bool { @first == product or @second == product }
+
 // In the catalog's order.
 pub fn Promotion.store_list(self) -> List<Store> { Store.all.filter(store => @stores.has(store)) }
 

@@ -1,0 +1,86 @@
+// What a plan's discounts would have cost on the receipts.
+import ./basket { Basket }
+import ./catalog { Product, Usd }
+import ./evidence { Judged }
+import ./plan { Percent, is_own_basket }
+
+// `each` has a cost for each promotion, in the plan's order. `reach` is a number of baskets.
+pub data Costs { each: List<Usd>, total: Usd = 0, reach: Int = 0 }
+
+spec fn applies_to(it: Judged, basket: Basket) -> Bool {
+  it.status is :running(_)
+    and is_own_basket(it.promotion, basket)
+    and basket.products.has(it.promotion.first)
+    and basket.products.has(it.promotion.second)
+}
+
+spec fn offers(it: Judged, basket: Basket, product: Product) -> Bool {
+  applies_to(it, basket) and (product == it.promotion.first or product == it.promotion.second)
+}
+
+// The promotion at `at` offers the highest percentage off this product, and no earlier one ties.
+spec fn bears(judged: [Judged], at: Int, basket: Basket, product: Product) -> Bool {
+  0 <= at < judged.size and offers(judged[at], basket, product) and every other, it in judged {
+    if offers(it, basket, product) {
+      it.promotion.percent < judged[at].promotion.percent
+        or (it.promotion.percent == judged[at].promotion.percent and at <= other)
+    }
+  }
+}
+
+spec fn cents_borne(judged: [Judged], at: Int, basket: Basket, product: Product) -> Int {
+  if bears(judged, at, basket, product) {
+    (product.price.units * judged[at].promotion.percent + 50) / 100
+  } else {
+    0
+  }
+}
+
+pub fn Costs.of(judged: [Judged], baskets: [Basket]) -> Costs {
+  claim result.each.size == judged.size
+  claim every at, cost in result.each {
+    cost.units
+      == baskets.sum(basket => basket.products.sum(it => cents_borne(judged, at, basket, it)))
+  }
+
+  claim result.total.units == result.each.sum(cost => cost.units)
+  claim result.reach == baskets.count(basket => any it in judged { applies_to(it, basket) })
+
+  var costs = Costs { each: List.filled(judged.size, Usd.units(0)) }
+  for basket in baskets {
+    if not judged.any(it => it.applies(basket)) { continue }
+    costs.reach += 1
+    for product in basket.products {
+      at = bearer(judged, basket, product) else continue
+      amount = amount_off(product, judged[at].promotion.percent)
+      costs.each[at] += amount
+      costs.total += amount
+    }
+  }
+
+  costs
+}
+
+// The position of the one promotion that discounts this product on this receipt.
+fn bearer(judged: [Judged], basket: Basket, product: Product) -> Int? {
+  claim every at: Int { (result == some(at)) == bears(judged, at, basket, product) }
+
+  var best: Int? = none, highest = 0
+  for at, it in judged {
+    if it.promotion.has(product) and it.promotion.percent > highest and it.applies(basket) {
+      best = at
+      highest = it.promotion.percent
+    }
+  }
+
+  best
+}
+
+pub fn amount_off(product: Product, percent: Percent) -> Usd {
+  claim result.units == (product.price.units * percent + 50) / 100
+
+  // Every discount is worth something, and none gives a product away.
+  claim 0 < result < product.price
+
+  (product.price * percent).div(100, :half_up)
+}
