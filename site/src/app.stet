@@ -7,6 +7,7 @@ import ./views/orbit_map { OrbitMap }
 import ./views/overlap_chart { OverlapChart }
 import ./views/pair_table { PairTable }
 import ./views/pick_bar { PickBar }
+import ./views/plan_panel { PlanPanel }
 import ./views/ranking { Ranking }
 import ./views/receipts { Receipts }
 import ./views/settings { Settings }
@@ -39,5 +40,6 @@ view Answers() {
       if @has_baskets { <Receipts/> }
     </div>
     if dashboard.picked.all.is_empty() { <PairTable/> } else if @has_baskets { <Ranking/> }
+    <PlanPanel/>
   </main>
 }

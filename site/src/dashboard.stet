@@ -4,21 +4,27 @@ import widgets/toasts
 import ./rules/baseline { Comparison }
 import ./rules/catalog { Product, Topic }
 import ./rules/companions { Companion, rank_companions }
+import ./rules/costs { Costs }
+import ./rules/evidence { judge_promotion }
 import ./rules/invent { invent_receipts }
-import ./rules/link { read_picks, write_picks }
+import ./rules/link { read_picks, read_plan, write_picks, write_plan }
 import ./rules/pairs { recommended_pairs }
 import ./rules/picks { Pick, Picks, max_picks }
+import ./rules/plan { Plan, Promotion, max_promotions }
 
 pub const receipt_count = 8000
 
 live batch = read_batch(router.query("batch") else "") else 1
 pub live picked = read_picks(router.query("picks") else "")
 pub live comparison = Comparison.from_name(router.query("compare") else "") else :size
+pub live planned = read_plan(router.query("plan") else "")
 
 pub live receipts = invent_receipts(@batch, receipt_count)
 pub live matching = @picked.narrow(@receipts)
 pub live ranked = rank_companions(@receipts, @picked, @comparison)
 pub live best_pairs = recommended_pairs(@receipts, @comparison)
+pub live judged = @planned.all.map(it => judge_promotion(it, @receipts, @comparison))
+pub live plan_costs = Costs.of(@judged, @receipts)
 
 // This is none for a product that's picked.
 pub fn companion(product: Product) -> Companion? {
@@ -70,4 +76,25 @@ pub fn cycle(topic: Topic) {
     some(pick) if pick.is_required => set(Pick { topic, is_required: false })
     some(_) => remove(topic)
   }
+}
+
+fn show_plan(wanted: Plan) {
+  if wanted != @planned {
+    router.step(router.with_current_query("?plan={write_plan(wanted)}"))
+  }
+}
+
+pub fn add_promotion(first: Product, second: Product) {
+  var next = copy @planned
+  if next.add(Promotion { first, second }) {
+    show_plan(next)
+  } else if not next.has(first, second) {
+    toasts.show("A plan can have {max_promotions} promotions. Remove one to add another.")
+  }
+}
+
+pub fn remove_promotion(promotion: Promotion) {
+  var next = copy @planned
+  next.remove(promotion)
+  show_plan(next)
 }

@@ -4,6 +4,7 @@ import extra/data_table { Query }
 import ../dashboard
 import ../rules/catalog { Product }
 import ../rules/pairs { Pair }
+import ./plan_button { PlanButton }
 import ./wording { pair_name, times, whole_number }
 
 // The table sorts by a row's fields, so the pair's name and its extras have to be some.
@@ -28,6 +29,7 @@ pub view PairTable() {
     data_table.column("seen", "Baskets together"),
     data_table.column("extra_baskets", "Extra baskets"),
     data_table.column("extra_sales", "Extra sales"),
+    data_table.actions_column("Plan", width: 96),
   ]
   live rows = dashboard.best_pairs.map(row_of)
   live table = data_table.table(
@@ -69,7 +71,8 @@ view Cell(row: Row, field: Str) {
     "lift" => <span class="lift">{times(row.lift)}</span>
     "seen" => <span class="seen">{row.seen.with_commas()}</span>
     "extra_baskets" => <span class="extra-baskets">{whole_number(row.extra_baskets)}</span>
-    else => <b class="extra-sales">"${whole_number(row.extra_sales)}"</b>
+    "extra_sales" => <b class="extra-sales">"${whole_number(row.extra_sales)}"</b>
+    else => <PlanButton first={row.first} second={row.second}/>
   }
 }
 

@@ -3,7 +3,7 @@
   top: 0.5rem;
   z-index: 10;
   display: grid;
-  grid-template-columns: minmax(15.5rem, auto) minmax(0, 1fr) auto;
+  grid-template-columns: minmax(15.5rem, auto) minmax(0, 1fr) auto auto;
   align-items: center;
   gap: 0.25rem 0.5rem;
   padding: 0.5rem 0.625rem;
@@ -29,5 +29,5 @@
 @media (width <= 56rem) {
   .pick-bar { grid-template-columns: minmax(0, 1fr) auto }
   .matching { font-size: 0.75rem }
-  .field { grid-area: 2 / span 2 }
+  .field { grid-area: 2 / 1 }
 }

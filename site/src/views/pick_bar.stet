@@ -24,7 +24,19 @@ pub view PickBar() {
     >
       "Clear picks"
     </button>
+    <button
+      class="small to-plan"
+      aria-label="Plan, {dashboard.planned.all.size.with_noun("promotion", "promotions")}"
+      on.click={go_to_plan()}
+    >
+      "Plan"<span class="badge">"{dashboard.planned.all.size}"</span>
+    </button>
   </div>
+}
+
+fn go_to_plan() {
+  Window.focus("plan")
+  Window.scroll_to("plan")
 }
 
 view PickField() {

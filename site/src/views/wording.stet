@@ -1,5 +1,5 @@
 // How numbers and picks are put into words.
-import ../rules/catalog { Product }
+import ../rules/catalog { Product, Usd }
 import ../rules/companions { min_lift }
 
 // A share is never rounded to 0% or 100%, since those would say "none" and "all".
@@ -50,5 +50,9 @@ expect [0.0576, 25.34].map(estimate) == ["0.058", "25.3"]
 pub fn whole_number(amount: F64) -> Text { amount.to_fixed(0).with_commas() }
 
 expect [253.4, 4429.9].map(whole_number) == ["253", "4,430"]
+
+pub fn dollars(amount: Usd) -> Text { "${amount.text().with_commas()}" }
+
+expect [Usd.units(0), Usd.units(116_280)].map(dollars) == ["$0.00", "$1,162.80"]
 
 pub fn pair_name(first: Product, second: Product) -> Text { "{first.label} + {second.label}" }

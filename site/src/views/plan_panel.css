@@ -1,0 +1,29 @@
+section { outline: none }
+header { display: flex; align-items: center; justify-content: space-between; gap: 1rem }
+h2 small { color: var(--muted-foreground); font: 400 0.8125rem var(--font-sans) }
+
+.nothing { margin: 0; padding: 1rem; border-radius: 10px; background: var(--paper); text-align: center }
+.totals { margin: 0; color: var(--muted-foreground) }
+.totals strong { color: var(--foreground); font-size: 1.25rem; white-space: nowrap }
+
+ol { margin: 0; padding: 0; list-style: none }
+
+.promotion {
+  display: grid;
+  grid-template-columns: minmax(0, 1fr) auto auto;
+  align-items: center;
+  gap: 0.5rem 0.75rem;
+  margin: 0;
+  padding-block: 0.75rem;
+  border-top: 1px solid var(--border);
+}
+
+h3 { margin: 0; font: 700 1rem var(--font-sans) }
+.evidence { grid-area: 2 / 1 / auto / -1; display: flex; flex-wrap: wrap; align-items: center; gap: 0.25rem 0.75rem; margin: 0 }
+.lift { color: var(--gold) }
+.seen, .held .cost { color: var(--muted-foreground) }
+
+@container (width > 48rem) {
+  .promotion { grid-template-columns: 15rem minmax(0, 1fr) auto auto }
+  .evidence { grid-area: auto }
+}

@@ -1,0 +1,84 @@
+// The planned promotions, each with its evidence and its cost.
+import icons { Icon }
+import ../dashboard
+import ../rules/catalog { Usd }
+import ../rules/companions { Verdict, min_lift, min_sightings }
+import ../rules/evidence { Judged }
+import ../rules/plan { max_promotions }
+import ./wording { baskets_text, dollars, pair_name, times }
+
+pub view PlanPanel() {
+  <section class="panel" id="plan" tabindex="-1" aria-labelledby="plan-heading">
+    <header>
+      <h2 id="plan-heading">
+        "Your plan"<small>" ({dashboard.judged.size} of {max_promotions})"</small>
+      </h2>
+    </header>
+    if dashboard.judged.is_empty() {
+      <p class="nothing">
+        "No promotions yet. With nothing picked, add a pair from the table of every pair. "
+        "Or require just one product, and add one of its recommended companions."
+      </p>
+    } else {
+      <Totals/>
+      <ol>
+        for at, it in dashboard.judged key (it.promotion.first, it.promotion.second) {
+          <PromotionRow judged={it} cost={dashboard.plan_costs.each[at]}/>
+        }
+      </ol>
+    }
+  </section>
+}
+
+view Totals() {
+  <p class="totals" role="status">
+    "On these receipts it costs "
+    <strong class="plan-cost">{dollars(dashboard.plan_costs.total)}</strong>
+    " and reaches "
+    <strong class="reach">{baskets_text(dashboard.plan_costs.reach)}</strong>
+  </p>
+}
+
+view PromotionRow(judged: Judged, cost: Usd) {
+  live promotion = judged.promotion
+  live name = pair_name(@promotion.first, @promotion.second)
+
+  <li class="promotion" class.held={not judged.is_running()}>
+    <h3>
+      <span aria-hidden="true">"{@promotion.first.emoji}{@promotion.second.emoji} "</span>
+      <span class="name">{@name}</span>
+    </h3>
+    <p class="evidence">
+      match judged.status {
+        :running(lift) => {
+          <span class="badge success state">"Running"</span>
+          <span><b class="lift">{times(lift)}</b>" lift"</span>
+        }
+        :on_hold(reason) => {
+          <span class="badge warning state">"On hold"</span>
+          <span class="reason">{why_on_hold(reason)}</span>
+        }
+      }
+      <span class="seen">{baskets_text(judged.seen)}</span>
+    </p>
+    <b class="cost">
+      <span class="sr-only">"Costs "</span><span class="amount">{dollars(cost)}</span>
+    </b>
+    <button
+      class="ghost icon small remove"
+      aria-label="Remove {@name} from the plan"
+      on.click={dashboard.remove_promotion(@promotion)}
+    >
+      <Icon name={icons.x}/>
+    </button>
+  </li>
+}
+
+fn why_on_hold(reason: Verdict) -> Text {
+  match reason {
+    :too_few => "{reason.label}: it needs {min_sightings}"
+    :slight => "{reason.label}: it needs {times(min_lift)}"
+    :less_often => "{reason.label} than by chance"
+    else => reason.label
+  }
+}
