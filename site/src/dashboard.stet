@@ -93,6 +93,12 @@ pub fn add_promotion(first: Product, second: Product) {
   }
 }
 
+pub fn change_promotion(promotion: Promotion) {
+  var next = copy @planned
+  next.change(promotion)
+  show_plan(next)
+}
+
 pub fn remove_promotion(promotion: Promotion) {
   var next = copy @planned
   next.remove(promotion)

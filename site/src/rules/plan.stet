@@ -35,6 +35,12 @@ pub fn Promotion.has(self, product: Product) -> Bool { @first == product or @sec
 // In the catalog's order.
 pub fn Promotion.store_list(self) -> List<Store> { Store.all.filter(store => @stores.has(store)) }
 
+// This is none if it would leave no store.
+pub fn Promotion.with_store(self, store: Store, is_in: Bool) -> Promotion? {
+  wanted = Store.all.filter(it => if it == store { is_in } else { @stores.has(it) })
+  Promotion { ..self, stores: try Stores.of(Set.of(wanted)) }
+}
+
 // Whether the basket is from the promotion's stores and time, whatever it holds.
 pub fn Promotion.covers(self, basket: Basket) -> Bool {
   claim result == is_own_basket(self, basket)

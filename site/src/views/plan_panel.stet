@@ -1,10 +1,11 @@
 // The planned promotions, each with its evidence and its cost.
 import icons { Icon }
+import widgets/toasts
 import ../dashboard
-import ../rules/catalog { Usd }
+import ../rules/catalog { Store, Usd }
 import ../rules/companions { Verdict, min_lift, min_sightings }
 import ../rules/evidence { Judged }
-import ../rules/plan { max_promotions }
+import ../rules/plan { Promotion, Time, max_promotions, percents }
 import ./wording { baskets_text, dollars, pair_name, times }
 
 pub view PlanPanel() {
@@ -71,7 +72,46 @@ view PromotionRow(judged: Judged, cost: Usd) {
     >
       <Icon name={icons.x}/>
     </button>
+    <Terms promotion={@promotion} name={@name}/>
   </li>
+}
+
+view Terms(promotion: Promotion, name: Str) {
+  fn set_store(store: Store, is_in: Bool) {
+    match promotion.with_store(store, is_in) {
+      some(changed) => dashboard.change_promotion(changed)
+      none => toasts.show("A promotion needs a store. Add another before you take this one away.")
+    }
+  }
+
+  <div class="terms">
+    <select
+      aria-label="Discount on {name}"
+      value={promotion.percent}
+      on.change={dashboard.change_promotion(Promotion { ..promotion, percent: value })}
+    >
+      for percent in percents { <option value="{percent}">"{percent}% off"</option> }
+    </select>
+    <select
+      aria-label="Time for {name}"
+      value={promotion.time}
+      on.change={dashboard.change_promotion(Promotion { ..promotion, time: value })}
+    >
+      for time in Time.all { <option value={time.name}>{time.label}</option> }
+    </select>
+    <div class="stores" role="group" aria-label="Stores for {name}">
+      for store in Store.all {
+        <label>
+          <input
+            type="checkbox"
+            checked={promotion.stores.has(store)}
+            on.change={set_store(store, checked)}
+          />
+          {store.label}
+        </label>
+      }
+    </div>
+  </div>
 }
 
 fn why_on_hold(reason: Verdict) -> Text {

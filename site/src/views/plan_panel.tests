@@ -19,6 +19,23 @@ fn evidence(tab: BrowserTab, position: Int) -> List<Text> {
   tab.texts(css(".promotion:nth-child({position}) .evidence > span"))
 }
 
+fn store_box(position: Int, store: Store) -> Text {
+  css(".promotion:nth-child({position}) label:nth-child({Int(store) + 1}) input")
+}
+
+fn stores_of(tab: BrowserTab, position: Int) -> List<Store> {
+  Store.all.filter(store => tab.is_checked(store_box(position, store)))
+}
+
+// Wine + Pasta is further down the table.
+fn open_with_two_pairs() -> BrowserTab {
+  tab = open_tab("/")
+  add(tab, "Wine + Cheese")
+  while not tab.is_visible("Add to plan: Wine + Pasta") { tab.click(role(:button, "Next page")) }
+  add(tab, "Wine + Pasta")
+  tab
+}
+
 test "the empty plan says how to start, and a pair that's added is costed, once, until Back" {
   tab = open_tab("/")
   expect tab.has_text(css("#plan"), "No promotions yet. With nothing picked, add a pair")
@@ -88,4 +105,62 @@ test "the bar's button goes to the plan, whatever is picked" {
   tab.press_in("Plan, 1 promotion", "enter")
   (bar, heading) = (tab.bounding_box(css(".pick-bar")), tab.bounding_box(css("#plan h2")))
   expect tab.is_focused(css("#plan")) and bar.y + bar.height <= heading.y < 600.0
+}
+
+test "a promotion starts at 10%, everywhere and all day, and Back undoes a new discount" {
+  tab = open_tab("/")
+  add(tab, "Wine + Cheese")
+  expect stores_of(tab, 1) == Store.all and tab.value("Time for Wine + Cheese") == "all_day"
+  tab.type("Discount on Wine + Cheese", "50% off")
+  expect figures(tab) == ["$4,541.25", "$4,541.25", "519 baskets"]
+  tab.back()
+  expect tab.value("Discount on Wine + Cheese") == "10"
+  expect figures(tab) == ["$908.25", "$908.25", "519 baskets"]
+}
+
+test "promotions that share baskets discount wine once, and excluding drinks changes nothing" {
+  tab = open_with_two_pairs()
+  expect evidence(tab, 2)[2] == "340 baskets"
+  expect figures(tab) == ["$908.25", "$273.80", "$1,182.05", "699 baskets"]
+  tab.type("Discount on Wine + Pasta", "25% off")
+  for control in ["Drinks", "Drinks, required", "Drinks, excluded"] {
+    expect figures(tab) == ["$716.25", "$1,162.80", "$1,879.05", "699 baskets"]
+    tab.click(control)
+  }
+}
+
+test "a promotion keeps to its stores and time, and a copied address shows the same" {
+  tab = open_with_two_pairs()
+  tab.type("Discount on Wine + Pasta", "25% off")
+  for store in [Store.high_street, :retail_park, :harborside] { tab.click(store_box(2, store)) }
+  tab.type("Time for Wine + Pasta", "Evening")
+  for it in [tab, open_tab(tab.address(), browser: "another")] {
+    expect names(it) == ["Wine + Cheese", "Wine + Pasta"]
+    expect stores_of(it, 2) == [:station, :campus]
+      and it.value("Time for Wine + Pasta") == "evening"
+    expect evidence(it, 2) == ["Running", "1.8× lift", "92 baskets"]
+    expect figures(it) == ["$860.25", "$314.64", "$1,174.89", "571 baskets"]
+  }
+}
+
+test "a promotion that could be chance in the morning is on hold, and keeps its settings" {
+  tab = open_with_two_pairs()
+  tab.type("Discount on Wine + Pasta", "25% off")
+  tab.type("Time for Wine + Pasta", "Morning")
+  expect evidence(tab, 2) == ["On hold", "Could be chance", "35 baskets"]
+  expect figures(tab) == ["$908.25", "$0.00", "$908.25", "519 baskets"]
+  expect tab.value("Discount on Wine + Pasta") == "25" and stores_of(tab, 2) == Store.all
+}
+
+test "a promotion with too few baskets is on hold, and its last store can't be taken away" {
+  tab = open_tab("/?plan=candles-champagne-10-all_day-station")
+  expect evidence(tab, 1) == ["On hold", "Too few to tell: it needs 10", "7 baskets"]
+  expect figures(tab) == ["$0.00", "$0.00", "0 baskets"]
+  tab.click(store_box(1, :station))
+  expect stores_of(tab, 1) == [:station]
+  expect tab.has_text(css(".toast"), "A promotion needs a store.")
+  tab.click(store_box(1, :retail_park))
+  tab.click(store_box(1, :station))
+  expect evidence(tab, 1) == ["Running", "10.0× lift", "20 baskets"]
+  expect figures(tab) == ["$74.00", "$74.00", "20 baskets"]
 }
