@@ -38,6 +38,15 @@ pub fn Picks.requiring(products: [Product]) -> Picks {
 
 pub fn Picks.find(self, topic: Topic) -> Pick? { @all.first_where(pick => pick.topic == topic) }
 
+// The required product, if that's the only pick.
+pub fn Picks.only_product(self) -> Product? {
+  claim every it: Product {
+    (result == some(it)) == (@all == [Pick { topic: :product(it), is_required: true }])
+  }
+
+  if @all.size == 1 and @all[0].is_required and @all[0].topic is :product(it) { it } else { none }
+}
+
 // Returns false if the topic is new and there's no room for it.
 pub fn Picks.set(edit self, pick: Pick) -> Bool {
   claim result == (old @all.size < max_picks or old @all.any(it => it.topic == pick.topic))

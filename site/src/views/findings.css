@@ -18,6 +18,9 @@ h2 small { color: var(--muted-foreground); font: 400 0.8125rem var(--font-sans) 
   cursor: pointer;
 }
 
+.companion { display: grid; grid-template-rows: 1fr; gap: 0.25rem }
+.companion :global(.add-to-plan) { outline-offset: -2px }
+
 .find:hover { box-shadow: inset 0 0 0 1.5px var(--gold) }
 .emoji { font-size: 1.75rem; white-space: nowrap }
 .lift { color: var(--gold); font-size: 1.5rem; font-weight: 700; letter-spacing: -0.02em }

@@ -3,6 +3,7 @@ import ../dashboard
 import ../rules/companions { Companion, min_sightings }
 import ../rules/pairs { Pair }
 import ../rules/picks { Pick, Picks }
+import ./plan_button { CompanionPlanButton }
 import ./wording { baskets_text, pair_name, percent, times }
 
 const card_count = 5
@@ -66,7 +67,10 @@ view BestCompanions() {
   } else {
     <div class="finds">
       for companion in @recommended.first_items(card_count) {
-        <CompanionCard companion={companion}/>
+        <div class="companion">
+          <CompanionCard companion={companion}/>
+          <CompanionPlanButton companion={companion.product}/>
+        </div>
       }
     </div>
   }

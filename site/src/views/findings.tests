@@ -36,7 +36,7 @@ test "diapers sell with wipes, beer and coffee, and a click adds one" {
   expect tab.texts(css(".find .name")) == ["Wipes", "Beer", "Coffee"]
   expect tab.texts(css(".find .lift"))[1] == lift_text(:diapers, :beer)
   expect tab.texts(css(".find .detail"))[1] == "In {here}, usually {usually.to_fixed(1)}%"
-  tab.click(css(".find:nth-child(2)"))
+  tab.click(css(".companion:nth-child(2) .find"))
   expect tab.texts(css(".pick")) == ["with Diapers", "with Beer"]
 }
 
@@ -61,8 +61,10 @@ test "picks that no basket matches say why" {
 }
 
 test "a double click on a card doesn't also pick the card that takes its place" {
-  tab = open_tab(each("/", "/?picks=pasta"))
-  tab.double_click(css(".find:first-child"))
+  (address, card) =
+    each(("/", ".find:first-child"), ("/?picks=pasta", ".companion:first-child .find"))
+  tab = open_tab(address)
+  tab.double_click(css(card))
   expect tab.count(css(".pick")) == 2
 }
 

@@ -18,3 +18,10 @@ pub view PlanButton(first: Product, second: Product) {
     if @is_planned { <Icon name={icons.check}/>"In plan" } else { "Add to plan" }
   </button>
 }
+
+// A companion only makes a pair if it's recommended for one required product.
+pub view CompanionPlanButton(companion: Product) {
+  if dashboard.picked.only_product() is some(picked) and dashboard.is_recommended(companion) {
+    <PlanButton first={picked} second={companion}/>
+  }
+}

@@ -1,6 +1,8 @@
 section { outline: none }
 small { display: inline-block; min-width: 3.25rem; color: var(--muted-foreground) }
 
+.outcome { display: inline-flex; align-items: center; gap: 0.25rem 0.5rem }
+.outcome :global(.add-to-plan) { margin-block: -0.4rem }
 .verdict { padding: 0.15rem 0.55rem; border-radius: 1rem; background: var(--secondary); color: var(--muted-foreground); font-size: 0.75rem; white-space: nowrap }
 .verdict.recommended { background: var(--gold-soft); color: var(--gold); font-weight: 700 }
 .verdict.less_often { background: var(--destructive-soft); color: var(--destructive) }
@@ -9,5 +11,7 @@ small { display: inline-block; min-width: 3.25rem; color: var(--muted-foreground
 .pick-buttons button { margin: 0 }
 
 @media (width <= 30rem) {
+  .outcome { flex-wrap: wrap }
+  .outcome :global(.add-to-plan) { margin-block: 0 }
   .verdict { padding-inline: 0.3rem; font-size: 0.6875rem }
 }

@@ -6,6 +6,7 @@ import ../dashboard
 import ../rules/catalog { Product }
 import ../rules/companions { Companion, Verdict }
 import ../rules/picks { Pick }
+import ./plan_button { CompanionPlanButton }
 import ./wording { estimate, percent, times }
 
 // The table sorts by a row's fields, so the product's name has to be one.
@@ -64,7 +65,10 @@ view Cell(row: Row, field: Str) {
     "expected" => <span class="expected">
       "{estimate(row.expected)} "<Share count={row.expected}/>
     </span>
-    "verdict" => <span class="verdict {row.verdict.name}">{row.verdict.label}</span>
+    "verdict" => <span class="outcome">
+      <span class="verdict {row.verdict.name}">{row.verdict.label}</span>
+      <CompanionPlanButton companion={row.product}/>
+    </span>
     else => <span class="pick-buttons"><PickButtons product={row.product}/></span>
   }
 }
