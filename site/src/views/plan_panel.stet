@@ -1,4 +1,5 @@
 // The planned promotions, each with its evidence and its cost.
+import browser
 import icons { Icon }
 import widgets/toasts
 import ../dashboard
@@ -6,6 +7,7 @@ import ../rules/catalog { Store, Usd }
 import ../rules/companions { Verdict, min_lift, min_sightings }
 import ../rules/evidence { Judged }
 import ../rules/plan { Promotion, Time, max_promotions, percents }
+import ../rules/plan_csv { write_csv }
 import ./wording { baskets_text, dollars, pair_name, times }
 
 pub view PlanPanel() {
@@ -14,6 +16,9 @@ pub view PlanPanel() {
       <h2 id="plan-heading">
         "Your plan"<small>" ({dashboard.judged.size} of {max_promotions})"</small>
       </h2>
+      <button class="small" disabled={dashboard.judged.is_empty()} on.click={download()}>
+        <Icon name={icons.download}/>"Download plan"
+      </button>
     </header>
     if dashboard.judged.is_empty() {
       <p class="nothing">
@@ -29,6 +34,10 @@ pub view PlanPanel() {
       </ol>
     }
   </section>
+}
+
+fn download() {
+  Files.download(File([write_csv(dashboard.judged, dashboard.plan_costs.each)], "plan.csv"))
 }
 
 view Totals() {

@@ -164,3 +164,14 @@ test "a promotion with too few baskets is on hold, and its last store can't be t
   expect evidence(tab, 1) == ["Running", "10.0× lift", "20 baskets"]
   expect figures(tab) == ["$74.00", "$74.00", "20 baskets"]
 }
+
+test "Download plan saves a heading, and a line for each promotion with its stores in one field" {
+  tab = open_tab("/?plan=wine-cheese-10-all_day-{everywhere}.wine-pasta-25-evening-station-campus")
+  tab.click("Download plan")
+  expect tab.downloads().map(file => copy file.name) == ["plan.csv"]
+  expect tab.downloads()[0].text().lines() == [
+    "First product,Second product,Stores,Time,Discount (%),Status,Lift,Baskets,Cost ($)",
+    `Wine,Cheese,"High Street, Station, Campus, Retail Park, Harborside",All day,10,Running,2.0,519,860.25`,
+    `Wine,Pasta,"Station, Campus",Evening,25,Running,1.8,92,314.64`,
+  ]
+}
