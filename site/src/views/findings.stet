@@ -43,10 +43,11 @@ view PairCard(pair: Pair) {
 
 view BestCompanions() {
   live recommended = dashboard.ranked.filter(it => it.is_recommended())
+  live requires_something = dashboard.picked.all.any(pick => pick.is_required)
 
   <header>
     <h2>
-      "Best companions"
+      if @requires_something { "Best companions" } else { "More common in these baskets" }
       if @recommended.size > card_count {
         <small>" (top {card_count} of {@recommended.size})"</small>
       }

@@ -82,3 +82,13 @@ test "soap is on no errand's list, and only seems to have companions against all
   tab.type("Lift against", "All baskets")
   expect tab.count(css(".tile.recommended")) > 20
 }
+
+test "with only exclusions picked, the cards aren't called companions" {
+  (picks, heading) = each(
+    ("-drinks", "More common in these baskets"),
+    ("-produce.-drinks", "More common in these baskets"),
+    ("diapers.-tea", "Best companions"),
+  )
+  tab = open_tab("/?picks={picks}")
+  expect tab.texts(css("#findings h2")) == [heading] and tab.count(css(".find")) > 0
+}
