@@ -2,7 +2,7 @@
 .strip span, .fill { background: var(--quiet-bar); transition: flex-grow 0.45s, width 0.45s, background-color 0.2s }
 .strip .current, [aria-current] .fill { min-width: 2px; background: var(--required) }
 
-.bars { flex: 1; display: flex; flex-direction: column; max-height: 21rem; margin-inline: -0.5rem }
+.bars { flex: 1; display: flex; flex-direction: column; max-height: 21rem; margin-inline: -0.5rem; scroll-padding-block: 5rem }
 .hint { margin: auto; padding: 1.5rem; text-align: center }
 
 .overlap {
@@ -24,7 +24,9 @@
 }
 
 .overlap:hover { background: var(--secondary) }
-.overlap[aria-current] { background: var(--selected) }
+
+/* The highlighted bar sticks to the edge of the box, whose scroll padding keeps the focus clear of it. */
+.overlap[aria-current] { position: sticky; inset-block: 0; z-index: 1; background: linear-gradient(var(--selected) 0 0), var(--card) }
 
 .matrix { grid-row: span 2; display: flex; font-size: 1rem }
 .matrix span { width: 1.35rem; text-align: center }

@@ -1,4 +1,4 @@
-import test_tabs { css, open_tab }
+import test_tabs { BrowserTab, css, open_tab }
 import ../by_hand { has_any, percent_in, receipts, receipts_with, share }
 import ../rules/catalog { Category }
 
@@ -50,4 +50,24 @@ test "with six picks, all 64 bars are drawn, and their counts add up to the tota
   tab = open_tab("/?picks=produce.dairy.bakery.drinks.-meat.snacks")
   expect tab.texts(css(".overlap .count")) == counts.map(count => count.with_commas())
   expect tab.count(css(".strip span")) == 64 and tab.is_visible("Total of 64 bars")
+}
+
+fn is_highlight_in_view(tab: BrowserTab) -> Bool {
+  (box, bar) = (tab.bounding_box(css(".bars")), tab.bounding_box(css(".overlap[aria-current]")))
+  bar.y >= box.y - 1.0 and bar.y + bar.height <= box.y + box.height + 1.0
+}
+
+test "among 64 bars the highlighted one stays in view, and never covers the focus" {
+  set_time_limit(120s)
+  tab = open_tab("/?picks=produce.dairy.-bakery.drinks.meat.snacks")
+  tab.resize(each(390, 1280), 800)
+  expect is_highlight_in_view(tab)
+  for (start, key) in [("first", "tab"), ("last", "shift+tab")] {
+    tab.focus(css(".overlap:{start}-child"))
+    for _ in 0..7 {
+      tab.press(key)
+      highlighted = tab.bounding_box(css(".overlap[aria-current]"))
+      expect is_highlight_in_view(tab) and not tab.bounding_box(css(":focus")).overlaps(highlighted)
+    }
+  }
 }
