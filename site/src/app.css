@@ -20,10 +20,17 @@
 
 .floor { display: grid; grid-template-columns: 21.5rem minmax(0, 1fr); align-items: start; gap: 0.75rem }
 main { display: flex; flex-direction: column; gap: 0.75rem; container-type: inline-size }
-.side-by-side { display: grid; grid-template-columns: minmax(0, 1fr); gap: 0.75rem }
+.panels, .side-by-side { display: grid; grid-template-columns: minmax(0, 1fr); gap: 0.75rem }
 
 @container (width > 42rem) {
   .side-by-side { grid-template-columns: minmax(0, 3fr); grid-auto-columns: minmax(0, 2fr); grid-auto-flow: column }
+
+  /* A lone overlap bar would leave a panel beside the receipts empty, so it goes under the charts. */
+  .first-screen { grid-template: "map charts" "receipts charts" 1fr "receipts overlaps" / minmax(0, 3fr) minmax(0, 2fr) }
+  .first-screen .side-by-side { display: contents }
+  .first-screen :global(.charts) { grid-area: charts }
+  .first-screen :global(#overlaps) { grid-area: overlaps }
+  .first-screen :global(#receipts) { grid-area: receipts }
 }
 
 @media (width <= 56rem) {

@@ -32,12 +32,14 @@ view Answers() {
 
   <main>
     <Findings/>
-    if @has_baskets {
-      <div class="side-by-side"><OrbitMap/><Charts/></div>
-    }
-    <div class="side-by-side">
-      <OverlapChart/>
-      if @has_baskets { <Receipts/> }
+    <div class="panels" class.first-screen={dashboard.picked.all.is_empty()}>
+      if @has_baskets {
+        <div class="side-by-side"><OrbitMap/><Charts/></div>
+      }
+      <div class="side-by-side">
+        <OverlapChart/>
+        if @has_baskets { <Receipts/> }
+      </div>
     </div>
     if dashboard.picked.all.is_empty() { <PairTable/> } else if @has_baskets { <Ranking/> }
     <PlanPanel/>

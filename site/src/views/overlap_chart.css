@@ -3,7 +3,7 @@
 .strip .current, [aria-current] .fill { min-width: 2px; background: var(--required) }
 
 .bars { flex: 1; display: flex; flex-direction: column; max-height: 21rem; margin-inline: -0.5rem; scroll-padding-block: 5rem }
-.hint { margin: auto; padding: 1.5rem; text-align: center }
+.hint { margin: auto; padding: 0.5rem 1.5rem 0; text-align: center }
 
 .overlap {
   flex: 1 0 auto;

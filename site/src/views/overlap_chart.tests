@@ -71,3 +71,13 @@ test "among 64 bars the highlighted one stays in view, and never covers the focu
     }
   }
 }
+
+test "the first screen's lone bar has a small panel, with no gap below it" {
+  set_time_limit(120s)
+  tab = open_tab("/")
+  tab.resize(each(390, 800, 1280), 800)
+  (panel, receipts_panel) = (tab.bounding_box(css("#overlaps")), tab.bounding_box(css("#receipts")))
+  expect panel.height < 280.0 and not panel.overlaps(receipts_panel)
+  next = if receipts_panel.x == panel.x { receipts_panel } else { tab.bounding_box(css("#pairs")) }
+  expect next.y - (panel.y + panel.height) < 16.0
+}
