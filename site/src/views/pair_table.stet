@@ -29,7 +29,7 @@ pub view PairTable() {
     data_table.column("seen", "Baskets together"),
     data_table.column("extra_baskets", "Extra baskets"),
     data_table.column("extra_sales", "Extra sales"),
-    data_table.actions_column("Plan", width: 96),
+    data_table.actions_column("Plan", width: 112),
   ]
   live rows = dashboard.best_pairs.map(row_of)
   live table = data_table.table(
@@ -55,7 +55,7 @@ pub view PairTable() {
         "Extra baskets are those beyond what chance would give, and extra sales are both prices in each."
       </p>
     </header>
-    <data_table.Table table={@table} label="Recommended pairs">
+    <data_table.Table table={@table} label="Recommended pairs" class="in-pane">
       view cell(row, field) { <Cell row={row} field={field}/> }
     </data_table.Table>
     <data_table.Footer table={@table}/>

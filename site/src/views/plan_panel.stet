@@ -4,7 +4,7 @@ import icons { Icon }
 import widgets/toasts
 import ../dashboard
 import ../rules/catalog { Store, Usd }
-import ../rules/companions { Verdict, min_lift, min_sightings }
+import ../rules/companions { Verdict }
 import ../rules/evidence { Judged }
 import ../rules/plan { Promotion, Time, max_promotions, percents }
 import ../rules/plan_csv { write_csv }
@@ -125,9 +125,8 @@ view Terms(promotion: Promotion, name: Str) {
 
 fn why_on_hold(reason: Verdict) -> Text {
   match reason {
-    :too_few => "{reason.label}: it needs {min_sightings}"
-    :slight => "{reason.label}: it needs {times(min_lift)}"
-    :less_often => "{reason.label} than by chance"
+    :slight => "Too slight a lift"
+    :less_often => "Less often than by chance"
     else => reason.label
   }
 }

@@ -27,11 +27,9 @@ fn stores_of(tab: BrowserTab, position: Int) -> List<Store> {
   Store.all.filter(store => tab.is_checked(store_box(position, store)))
 }
 
-// Wine + Pasta is further down the table.
 fn open_with_two_pairs() -> BrowserTab {
   tab = open_tab("/")
   add(tab, "Wine + Cheese")
-  while not tab.is_visible("Add to plan: Wine + Pasta") { tab.click(role(:button, "Next page")) }
   add(tab, "Wine + Pasta")
   tab
 }
@@ -154,7 +152,7 @@ test "a promotion that could be chance in the morning is on hold, and keeps its 
 
 test "a promotion with too few baskets is on hold, and its last store can't be taken away" {
   tab = open_tab("/?plan=candles-champagne-10-all_day-station")
-  expect evidence(tab, 1) == ["On hold", "Too few to tell: it needs 10", "7 baskets"]
+  expect evidence(tab, 1) == ["On hold", "Too few to tell", "7 baskets"]
   expect figures(tab) == ["$0.00", "$0.00", "0 baskets"]
   tab.click(store_box(1, :station))
   expect stores_of(tab, 1) == [:station]
@@ -174,4 +172,44 @@ test "Download plan saves a heading, and a line for each promotion with its stor
     `Wine,Cheese,"High Street, Station, Campus, Retail Park, Harborside",All day,10,Running,2.0,519,860.25`,
     `Wine,Pasta,"Station, Campus",Evening,25,Running,1.8,92,314.64`,
   ]
+}
+
+test "the keyboard can add, change and remove a promotion, and keeps its place" {
+  set_time_limit(120s)
+  tab = open_tab("/")
+  tab.resize(390, 700)
+  tab.press_in("Add to plan: Wine + Cheese", "enter")
+  tab.press("tab")
+  tab.press("space")
+  expect names(tab) == ["Wine + Cheese", "Wipes + Diapers"]
+
+  tab.press_in("Plan, 2 promotions", "enter")
+  for key in ["tab", "tab", "tab", "down"] { tab.press(key) }
+  expect tab.is_focused("Discount on Wine + Cheese") and figures(tab)[0] == "$1,359.78"
+  for key in ["tab", "tab", "space"] { tab.press(key) }
+  expect tab.is_focused(store_box(1, :high_street)) and stores_of(tab, 1) == Store.all[1..]
+  tab.press_in("Remove Wine + Cheese from the plan", "enter")
+  expect names(tab) == ["Wipes + Diapers"] and tab.is_focused(css("#plan"))
+}
+
+test "a double click on Remove doesn't also remove the promotion that takes its place" {
+  set_time_limit(120s)
+  tab = open_with_two_pairs()
+  tab.double_click("Remove Wine + Cheese from the plan")
+  expect names(tab) == ["Wine + Pasta"]
+}
+
+test "the plan and the buttons that add to it aren't cut off at any width" {
+  set_time_limit(120s)
+  (picks, panel) = each(("", "#pairs"), ("champagne", "#ranking"))
+  tab = open_tab("/?picks={picks}&plan=croissants-champagne-50-afternoon-{everywhere}")
+  for width in [320, 390, 700, 800, 920, 1100, 1160, 1220, 1280] {
+    tab.resize(width, 800)
+    expect not tab.overflows_horizontally(css("html"))
+      and not tab.overflows_horizontally(css("#plan"))
+    edge = tab.bounding_box(css("{panel} header"))
+    buttons = tab.bounding_boxes(css("{panel} .add-to-plan"))
+    expect (width, buttons.any(it => it.x + it.width > edge.x + edge.width + 1.0)) == (width, false)
+    expect not buttons.is_empty()
+  }
 }

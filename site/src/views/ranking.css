@@ -10,8 +10,11 @@ small { display: inline-block; min-width: 3.25rem; color: var(--muted-foreground
 .pick-buttons { display: inline-flex; margin-block: -0.4rem; vertical-align: middle }
 .pick-buttons button { margin: 0 }
 
-@media (width <= 30rem) {
+@container (width <= 42rem) {
   .outcome { flex-wrap: wrap }
   .outcome :global(.add-to-plan) { margin-block: 0 }
+}
+
+@media (width <= 30rem) {
   .verdict { padding-inline: 0.3rem; font-size: 0.6875rem }
 }

@@ -48,7 +48,7 @@ pub view Ranking() {
         "Lift is the number of these baskets that hold a product, over the number that comparable baskets lead you to expect."
       </p>
     </header>
-    <data_table.Table table={@table} label="Products by lift">
+    <data_table.Table table={@table} label="Products by lift" class="in-pane">
       view cell(row, field) { <Cell row={row} field={field}/> }
     </data_table.Table>
     <data_table.Footer table={@table}/>
