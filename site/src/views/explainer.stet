@@ -2,6 +2,7 @@
 import widgets/dialog
 import ../dashboard { receipt_count }
 import ../rules/companions { min_deviations, min_lift, min_sightings }
+import ../rules/plan { max_promotions }
 import ./wording { times }
 
 pub view Explainer(on.close) {
@@ -26,8 +27,30 @@ pub view Explainer(on.close) {
         "would give. A fluke can still slip through, but will seldom survive “New receipts”."
       </p>
       <p>
+        <b>"A pair is worth its extra sales. "</b>
+        "Its extra baskets are those that hold both products, less those expected by chance. Its "
+        "extra sales are that many times the sum of both prices."
+      </p>
+      <p>
+        <b>"A plan has up to {max_promotions} promotions. "</b>
+        "Add a pair from the table of every pair, or from one required product's recommended "
+        "companions. Then choose its discount, stores and time. The day is divided at noon and 5 pm."
+      </p>
+      <p>
+        <b>"A promotion needs evidence too. "</b>
+        "It's judged on just the baskets from its stores and time, whatever is picked. If neither "
+        "product recommends the other there, it's on hold, and discounts nothing until one does."
+      </p>
+      <p>
+        <b>"Nothing is discounted twice. "</b>
+        "A promotion takes its discount off both prices, to the nearest cent, in each of its baskets "
+        "that holds both. Where several apply to one product, the highest percentage is given and "
+        "bears the cost, or the earlier one in a tie. The reach counts each discounted basket once."
+      </p>
+      <p>
         <b>"The address keeps your place. "</b>
-        "Back undoes a click, and a copied link shows the same receipts and picks."
+        "Back undoes a click, and a copied link shows the same receipts, picks and plan. "
+        "“Download plan” saves the plan for a spreadsheet."
       </p>
       <button class="primary" on.click={on.close()}>"Got it"</button>
     </div>

@@ -35,3 +35,16 @@ test "the explanation gives the limits that are applied" {
   tab.click("Got it")
   expect tab.count(role(:dialog)) == 0
 }
+
+test "the explanation covers the plan, and can be read to its end on a phone" {
+  set_time_limit(120s)
+  tab = open_tab("/")
+  tab.resize(360, 640)
+  tab.click("How it works")
+  for words in ["extra sales", "up to 12 promotions", "on hold", "Nothing is discounted twice"] {
+    expect tab.has_text(role(:dialog), words)
+  }
+
+  tab.click("Got it")
+  expect tab.count(role(:dialog)) == 0
+}
