@@ -46,6 +46,9 @@ pub fn Costs.of(judged: [Judged], baskets: [Basket]) -> Costs {
   claim result.total.units == result.each.sum(cost => cost.units)
   claim result.reach == baskets.count(basket => any it in judged { applies_to(it, basket) })
 
+  // Whatever the rule above becomes, a promotion on hold costs nothing.
+  claim every at, it in judged { it.is_running() or result.each[at].units == 0 }
+
   var costs = Costs { each: List.filled(judged.size, Usd.units(0)) }
   for basket in baskets {
     if not judged.any(it => it.applies(basket)) { continue }
@@ -61,12 +64,38 @@ pub fn Costs.of(judged: [Judged], baskets: [Basket]) -> Costs {
   costs
 }
 
+// No product on a receipt is discounted twice, and none misses a discount that's on offer.
+pub proof fn discounts_once(judged: [Judged], basket: Basket, product: Product) {
+  claim every one: Int, other: Int {
+    if cents_borne(judged, one, basket, product) != 0
+        and cents_borne(judged, other, basket, product) != 0 {
+      one == other
+    }
+  }
+
+  claim (any it in judged { offers(it, basket, product) })
+    == any at in 0..judged.size { cents_borne(judged, at, basket, product) > 0 }
+
+  if bearer(judged, basket, product) is some(at) {
+    prove cents_borne(judged, at, basket, product)
+      == amount_off(product, judged[at].promotion.percent).units
+  }
+}
+
 // The position of the one promotion that discounts this product on this receipt.
 fn bearer(judged: [Judged], basket: Basket, product: Product) -> Int? {
   claim every at: Int { (result == some(at)) == bears(judged, at, basket, product) }
+  claim (result is none) == every it in judged { not offers(it, basket, product) }
 
   var best: Int? = none, highest = 0
   for at, it in judged {
+    // `best` bears it among the promotions so far, unless none of those offers anything.
+    invariant match best {
+      some(found) =>
+        bears(judged[..at], found, basket, product) and highest == judged[found].promotion.percent
+      none => highest == 0 and every other in judged[..at] { not offers(other, basket, product) }
+    }
+
     if it.promotion.has(product) and it.promotion.percent > highest and it.applies(basket) {
       best = at
       highest = it.promotion.percent

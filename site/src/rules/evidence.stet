@@ -44,6 +44,10 @@ pub fn judge_promotion(promotion: Promotion, baskets: [Basket], comparison: Comp
       and (not backward or lift >= backward_lift)
   }
 
+  // It's said to have too few baskets only if it has.
+  claim result.status != :on_hold(:recommended)
+  claim if result.status == :on_hold(:too_few) { result.seen < 10 }
+
   // Whatever the rule above becomes, it never runs on a handful of its own baskets.
   claim if result.is_running() {
     baskets.count(it => {
@@ -54,6 +58,12 @@ pub fn judge_promotion(promotion: Promotion, baskets: [Basket], comparison: Comp
   }
 
   covered = baskets.filter(basket => promotion.covers(basket))
+  prove times_together(own, promotion.first, promotion.second) == baskets.count(it => {
+    is_own_basket(promotion, it)
+      and it.products.has(promotion.first)
+      and it.products.has(promotion.second)
+  })
+
   one = judge_one(promotion.second, covered, Picks.only(promotion.first), comparison)
   other = judge_one(promotion.first, covered, Picks.only(promotion.second), comparison)
   best = if is_stronger(other, one) { other } else { one }

@@ -37,6 +37,13 @@ pub fn Promotion.store_list(self) -> List<Store> { Store.all.filter(store => @st
 
 // This is none if it would leave no store.
 pub fn Promotion.with_store(self, store: Store, is_in: Bool) -> Promotion? {
+  claim (result is none) == (not is_in and every it in @stores { it == store })
+  claim if result is some(changed) {
+    identical(changed, Promotion { ..self, stores: changed.stores }) and every it: Store {
+      changed.stores.has(it) == if it == store { is_in } else { @stores.has(it) }
+    }
+  }
+
   wanted = Store.all.filter(it => if it == store { is_in } else { @stores.has(it) })
   Promotion { ..self, stores: try Stores.of(Set.of(wanted)) }
 }
