@@ -1,5 +1,6 @@
 import test_tabs { BrowserTab, css, open_tab, role }
 import ../by_hand
+import ../rules/catalog { Product }
 
 with test_tabs
 
@@ -212,4 +213,30 @@ test "the plan and the buttons that add to it aren't cut off at any width" {
     expect (width, buttons.any(it => it.x + it.width > edge.x + edge.width + 1.0)) == (width, false)
     expect not buttons.is_empty()
   }
+}
+
+fn cents(amount: Str) -> Int {
+  amount.replace("$", "").replace(",", "").replace(".", "").to_int() else panic("it's an amount")
+}
+
+test "a full plan's costs add up to the cent, and a basket counts once in its reach" {
+  set_time_limit(120s)
+  others = [Product.cheese, :pasta, :olives, :baguette, :marinara, :garlic]
+  pairs = others.map(it => (Product.wine, it)) + [
+    (Product.pasta, Product.marinara),
+    (:pasta, :cheese),
+    (:pasta, :garlic),
+    (:cheese, :marinara),
+    (:cheese, :olives),
+    (:cheese, :baguette),
+  ]
+  written = pairs.map(((one, other)) => "{one.name}-{other.name}-35-all_day-{everywhere}")
+  tab = open_tab("/?plan={written.join(".")}")
+  tab.type("Discount on Pasta + Cheese", "45% off")
+  expect tab.texts(css("#plan .state")) == List.filled(12, "Running")
+  reach = by_hand.receipts()
+    .count(it => pairs.any(((one, other)) => it.products.has(one) and it.products.has(other)))
+  shown = figures(tab)
+  expect shown[..12].sum(it => cents(it)) == cents(shown[12])
+  expect shown[13] == "{reach.with_commas()} baskets"
 }
