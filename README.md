@@ -1,6 +1,6 @@
 # What Sells Together
 
-A dashboard for a grocer who's planning promotions. It invents 8,000 receipts from five stores, and shows which products share baskets more often than chance would explain. It runs in the browser, with no server. It's written in Stet, whose pages are experimental, and has only been tried in Chromium.
+A dashboard for a grocer who's planning promotions. It invents 8,000 receipts from five stores, shows which products share baskets more often than chance would explain, and costs her plan of promotions. It runs in the browser, with no server. It's written in Stet, whose pages are experimental, and has only been tried in Chromium.
 
     stet run --watch                  # serves the page
     stet prove --thorough             # proves the claims
@@ -39,7 +39,7 @@ With nothing picked, the table at the foot lists every recommended pair, from th
 
 ## Its rules
 
-These are proved, for any receipts, picks and choice of "Lift against". The files are in site/src/rules.
+These are proved, for any receipts, picks, plan and choice of "Lift against". The files are in site/src/rules.
 
 | Rule | File |
 |-|-|
@@ -51,28 +51,35 @@ These are proved, for any receipts, picks and choice of "Lift against". The file
 | Each product that isn't picked is ranked once, from the highest lift to the lowest. Its lift is its true count over its expected count, or 0 if none is expected. | companions.stet |
 | A companion is recommended if, and only if, it's in at least 10 matching baskets, has a lift of at least 1.2, and is at least three standard deviations above chance. The other verdicts follow from the same limits, and "Less often" from three standard deviations below chance, however few the baskets. | companions.stet |
 | Nothing is recommended that's seen no more often than expected, or that's in every basket, or for picks that match every basket. | lift_rule.stet |
-| The list behind the first screen has every pair in which either product recommends the other, once, and no others, from the highest lift to the lowest. Each has the highest lift that it's recommended with, and its true count, which is at least 10. | pairs.stet |
+| The list behind the first screen has every pair in which either product recommends the other, once, and no others, from the highest lift to the lowest. Each has the highest lift that it's recommended with, the count expected by chance that way round, and its true count, which is at least 10. | pairs.stet |
+| A plan has at most twelve promotions, and no pair twice, either way round. A new one goes last, and is refused only if it's a repeat or the thirteenth. Changing or removing one leaves the others as they were, in order. A store can be taken away unless it's the last. | plan.stet |
+| A promotion runs if, and only if, either product recommends the other among the baskets of its own stores and time. It has its true count there, and the highest lift that it's recommended with. None runs on fewer than 10 of those baskets. | evidence.stet |
+| No product on a receipt is discounted twice, and none misses a discount that applies to it. A promotion's cost is the sum of the rounded amounts off, wherever it has the highest percentage and no earlier one ties. One on hold costs nothing. | costs.stet |
+| The promotions' costs add up to the plan's, to the cent. The reach counts each basket that a running promotion applies to, once. | costs.stet |
 | Each basket is counted under its own size, hour and store, and each chart's counts add up to the number of baskets. The totals of products and of money are right. | profile.stet |
 | No invented receipt is empty, so the chart of sizes loses none by starting at 1. | invent.stet |
 
 Where the proofs stop:
 
 - **At the formulas.** lift_rule.stet says which baskets are comparable and what lift and chance are, and the code is proved to give its answers, rounding and all. That its formulas are those of a blind draw is only tested: on small cases worked by hand, against a plain ranking in model.tests, on the patterns planted in errands.stet, and on baskets that are filled blindly.
-- **At the rules' folder.** It's only tested that the page gives the rules the receipts, picks and comparison that you chose, and that each view recommends just what they do. site/src/dashboard.tests changes each setting, and reads every part of the page.
+- **At the rules' folder.** It's only tested that the page gives the rules the receipts, picks, comparison and plan that you chose, that it costs the promotions as they were judged, and that each view recommends just what the rules do. site/src/dashboard.tests changes each setting, and reads every part of the page but the table of pairs and the plan, whose own tests do the same.
 - **At a call that panics.** No claim says that there's none. Where the compiler can't prove an index, a sum or a `require`, it's checked at run time. That goes for a lift never being negative, and for an average needing a basket.
 
 These are only tested too:
 
 - The two averages, the busiest hour, how a lift is rounded, the map's layout, what's on the invented receipts, the address, the search by name, and the message about picks that contradict each other.
+- A pair's extra baskets and extra sales, which reason a hold gives, reading the plan from an address, and the CSV. The costs are also compared with a plain till in costs.tests.
 - All that's drawn, including the cut to five cards and 70 threads. No claim covers a view, so page tests read back the figures, the bars' lengths and places on the map, and compare them with plain counts in site/src/by_hand.tests.
-- That Tab reaches every tooltip, and that the focus stays clear of the bar of picks.
+- That Tab reaches every tooltip, that the focus stays clear of the bar of picks, that the highlighted overlap bar stays in view, and that the plan works by keyboard and fits a phone.
 
 ## The code
 
 site/src/rules has plain functions, with no vars or views, and their longer proofs are in site/src/rules/proofs. site/src/dashboard.stet has the state, and site/src/views has each part of the page with its styles and tests.
 
-The page uses Stet's look, data table, MultiSelect, dialog, toasts, tooltips and icons. Stet has no part for charts here, so those are drawn by hand. Three parts that might have fitted were left:
+The page uses Stet's look, data table, MultiSelect, dialog, toasts, tooltips and icons. Stet has no part for charts here, so those are drawn by hand. These parts might have fitted, and were left:
 
 - extra/tree_view selects one row, where the shelves need several picks, each required or excluded.
 - extra/zoomable takes over dragging, and the map always fits. On a phone its products are small, but each is also on the shelves.
+- extra/data_table draws both tables, but not the plan. A promotion is a small form on two lines, and the order breaks ties, so it mustn't be sorted.
+- MultiSelect would hide the stores that a promotion leaves out, so the five are checkboxes.
 - extra/undo isn't needed, since the browser's history holds each step.
