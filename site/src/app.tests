@@ -40,7 +40,7 @@ test "in a narrow window, a shelf that gets the focus comes out from under the b
   tab = open_tab("/")
   tab.resize(800, 500)
   tab.scroll_by(css("h1"), 0.0, tab.bounding_box(css("#shelf-produce")).y - 40.0)
-  tab.press_in("Find a product or category", "tab")
+  tab.press_in("Plan, 0 promotions", "tab")
   expect tab.is_focused("Produce")
   expect is_focus_below_picks(tab)
 }
