@@ -6,6 +6,10 @@ A dashboard for a grocer who's planning promotions. It invents 8,000 receipts fr
     stet prove --thorough             # proves the claims
     stet test --thorough --scripts    # runs the tests, some of them in Chromium
 
+## A question for the owner
+
+**Should "Run anyway" work on fewer than 10 baskets?** Its ticket lets any hold be overruled. But the plan has a rule that must always hold, which that ticket doesn't name: no promotion runs on a pair seen only a handful of times in its own stores and time. That rule is kept. So Candles + Champagne in Station alone, with 7 baskets, stays on hold at $0.00 even with its switch on.
+
 ## Using it
 
 Click a product or a category on the shelves to require it, again to exclude it, and again to let it go. You can also type its name. Up to six things can be picked at once.
@@ -20,11 +24,13 @@ With nothing picked, the table at the foot lists every recommended pair, from th
 
 - **Extra baskets** are those that hold both products, less those expected by chance. **Extra sales** are the extra baskets times the sum of both prices. Both are rounded only as they're shown, so the table sorts by the exact figures.
 - **The plan** holds up to twelve promotions, in the order added. A pair is the same either way round, and is in it once. Each has a discount from 5% to 50% in steps of 5, one or more stores, and a time: all day, before noon, from noon to 5 pm, or from 5 pm.
-- **A promotion runs** if either product recommends the other among just the baskets of its stores and time, under the current "Lift against". If both do, it shows the higher lift. Picks make no difference.
+- **A promotion qualifies,** and is "Running", if either product recommends the other among just the baskets of its stores and time, under the current "Lift against". If both do, it shows the higher lift. Picks make no difference, and it takes the same evidence in every choice of stores and time.
 - **Otherwise it's on hold,** and discounts nothing. The two ways round can fall short for different reasons, and it gives the first that applies of: too slight, could be chance, too few, less often.
+- **"Run anyway"** overrules a hold. The promotion is then "Running anyway": it discounts, bears costs and counts in the reach as a running one does, keeps its count and the reason for the hold, and shows no lift. The switch is off at first, and stays as it's set whatever else changes. A promotion that qualifies is "Running" whatever its switch says, and shows the switch only while that's on.
+- **Nothing runs on fewer than 10 baskets** of its own stores and time, whatever the reason for its hold. Its row says so. Its switch can still be set, and takes effect once it has 10.
 - **The cost.** A running promotion takes its discount off both prices in each of its baskets that holds both. Each amount is rounded to the nearest cent, halves up. A product on a receipt gets only the highest percentage that applies, and that promotion bears the cost, or the earlier one in a tie. **The reach** is the number of baskets that get any discount.
-- **The address** has the plan, as in `?plan=wine-pasta-25-evening-station-campus`, with a dot between promotions. One is skipped whole if any part of it makes no sense, if it repeats a pair, or if it would be the thirteenth.
-- **"Download plan"** saves a CSV with a line for each promotion. The discount is a plain percentage, such as 25, and the lift is blank for one that's on hold.
+- **The address** has the plan, as in `?plan=wine-pasta-25-evening-station-campus`, with a dot between promotions, and `-anyway` after the stores of one whose switch is on. One is skipped whole if any part of it makes no sense, if it repeats a pair, or if it would be the thirteenth.
+- **"Download plan"** saves a CSV with a line for each promotion. The discount is a plain percentage, such as 25, and the lift is blank for one that's on hold or running anyway.
 
 ## What the brief left open
 
