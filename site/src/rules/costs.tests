@@ -78,7 +78,7 @@ fn ring_up(judged: [Judged], baskets: [Basket]) -> Costs {
     }
 
     for at in order {
-      Promotion { first, second, percent, stores, time } = judged[at].promotion
+      Promotion { first, second, percent, stores, time, overrules_hold: _ } = judged[at].promotion
       if judged[at].status is :on_hold(_) or not stores.has(basket.store) { continue }
       if time != :all_day and time != now { continue }
       if not basket.products.has(first) or not basket.products.has(second) { continue }

@@ -1,8 +1,10 @@
 // Picks and the plan as they're written in the page's address, such as "pasta.-drinks" and
-// "wine-cheese-10-all_day-station.wine-pasta-25-evening-station-campus".
+// "wine-cheese-10-all_day-station.wine-pasta-25-evening-station-campus-anyway".
 import ./catalog { Product, Store, Topic }
 import ./picks { Pick, Picks }
 import ./plan { Percent, Plan, Promotion, Stores, Time }
+
+const anyway = "-anyway"
 
 pub fn write_picks(picks: Picks) -> Text {
   picks.all
@@ -25,7 +27,8 @@ pub fn write_plan(planned: Plan) -> Text { planned.all.map(write_promotion).join
 
 fn write_promotion(it: Promotion) -> Text {
   stores = it.store_list().map(store => store.name).join("-")
-  "{it.first.name}-{it.second.name}-{it.percent}-{it.time.name}-{stores}"
+  ending = if it.overrules_hold { anyway } else { "" }
+  "{it.first.name}-{it.second.name}-{it.percent}-{it.time.name}-{stores}{ending}"
 }
 
 // A promotion is skipped whole if any part of it makes no sense.
@@ -34,7 +37,8 @@ pub fn read_plan(text: Str) -> Plan {
 }
 
 fn read_promotion(text: Str) -> Promotion? {
-  words = text.split('-').list()
+  terms = text.strip_suffix(anyway) else text
+  words = terms.split('-').list()
   [one, other, percent, time, ..] = words else return none
   (first, second) = (try Product.from_name(one), try Product.from_name(other))
   if first == second { return none }
@@ -46,5 +50,6 @@ fn read_promotion(text: Str) -> Promotion? {
     percent: try Percent.of(try percent.to_int()),
     stores: try Stores.of(stores),
     time: try Time.from_name(time),
+    overrules_hold: text.ends_with(anyway),
   }
 }

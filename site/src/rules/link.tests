@@ -25,6 +25,14 @@ test "a plan reads back from a link" (wanted: List<Promotion>) {
   expect read_plan(write_plan(planned)) == planned
 }
 
+test "each promotion has its own switch, which is off in a link that doesn't mention it" {
+  written = "tea-honey-5-morning-station-campus-anyway.wine-cheese-10-all_day-station"
+  planned = read_plan(written)
+  expect planned.all.map(it => it.overrules_hold) == [true, false]
+  expect planned.all[0].store_list() == [:station, :campus]
+  expect write_plan(planned) == written
+}
+
 test "a promotion that makes no sense, or repeats a pair, is skipped, and its neighbors are kept" {
   damaged = each(
     "",
@@ -41,7 +49,11 @@ test "a promotion that makes no sense, or repeats a pair, is skipped, and its ne
     "tea-honey-10-all_day",
     "tea-honey-10-all_day-",
     "tea-honey-10-all_day-campus-moon",
+    "tea-honey-10-all_day-anyway",
+    "tea-honey-10-all_day-anyway-campus",
+    "tea-honey-10-all_day-campus-anyway-anyway",
     "cheese-wine-50-morning-campus",
+    "cheese-wine-50-morning-campus-anyway",
   )
   (before, after) = ("wine-cheese-10-all_day-station", "tea-honey-25-evening-station-campus")
   expect write_plan(read_plan("{before}.{damaged}.{after}")) == "{before}.{after}"

@@ -24,6 +24,7 @@ pub data Promotion {
   percent: Percent = 10,
   stores: Stores = Set.of(Store.all),
   time: Time = :all_day,
+  overrules_hold: Bool = false,  // This is its "Run anyway" switch.
 } where first != second
 
 pub fn Promotion.is_on(self, one: Product, other: Product) -> Bool {

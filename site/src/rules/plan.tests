@@ -8,9 +8,10 @@ test "the discounts on offer are all those that a promotion can have" {
   }
 }
 
-test "a promotion starts at 10%, in all five stores, all day" {
+test "a promotion starts at 10%, in all five stores, all day, with its switch off" {
   added = Promotion { first: :wine, second: :cheese }
   expect (added.percent, added.store_list(), added.time) == (10, Store.all, :all_day)
+  expect not added.overrules_hold
 }
 
 test "a pair is the same either way round, and a change or a removal keeps the order" {
