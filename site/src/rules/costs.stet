@@ -8,7 +8,7 @@ import ./plan { Percent, is_own_basket }
 pub data Costs { each: List<Usd>, total: Usd = 0, reach: Int = 0 }
 
 spec fn applies_to(it: Judged, basket: Basket) -> Bool {
-  it.status is :running(_)
+  it.status is not :on_hold(_)
     and is_own_basket(it.promotion, basket)
     and basket.products.has(it.promotion.first)
     and basket.products.has(it.promotion.second)

@@ -34,13 +34,21 @@ test "a promotion on hold costs nothing, reaches nobody and outbids no other" {
     == Costs { each: [0, 1.75], total: 1.75, reach: 1 }
 }
 
+test "a promotion that runs anyway bears costs, reaches baskets and wins ties like any other" {
+  anyway = Judged { ..running(:wine, :pasta, 10), status: :running_anyway(:chance) }
+  baskets = copies(1, [:wine, :cheese, :pasta]) + copies(1, [:wine, :pasta])
+  expect Costs.of([anyway, running(:wine, :cheese, 10)], baskets)
+    == Costs { each: [2.74, 0.55], total: 3.29, reach: 2 }
+}
+
 expect Costs.of([], copies(3, [:wine])) == Costs { each: [] }
 
 // With so few products, stores and percentages, promotions often overlap and tie.
 const stock: List<Product> = [:wine, :cheese, :pasta, :garlic]
 
 type Few = Int where 0 <= it < 4
-type Offer { first: Few, second: Few, step: Few, time: Time, is_local: Bool, is_held: Bool }
+type Standing = qualified | overruled | held
+type Offer { first: Few, second: Few, step: Few, time: Time, is_local: Bool, standing: Standing }
 type Trip { lacks: List<Few>, is_local: Bool, hour: Few }
 type Offers = List<Offer> where it.size <= 12
 
@@ -52,9 +60,15 @@ fn Offer.judged(self) -> Judged? {
     percent: percents[3 * @step],
     stores: Set.of(if @is_local { [Store.campus] } else { Store.all }),
     time: @time,
+    overrules_hold: @standing == :overruled,
   }
 
-  status = if @is_held { Status.on_hold(:chance) } else { :running(2.0) }
+  status = match @standing {
+    :qualified => Status.running(2.0)
+    :overruled => :running_anyway(:chance)
+    :held => :on_hold(:chance)
+  }
+
   Judged { promotion, seen: 10, status }
 }
 

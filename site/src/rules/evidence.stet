@@ -1,19 +1,29 @@
 // Whether a promotion runs. It's judged like a pair on the first screen, as if the baskets from its
-// stores and time were the only ones.
+// stores and time were the only ones. If it falls short, the grocer can overrule the hold.
 import ./baseline { Comparison }
 import ./basket { Basket }
-import ./companions { Companion, Lift, Verdict, judge_one }
+import ./companions { Companion, Lift, Verdict, judge_one, min_sightings }
 import ./lift_rule { lift_of }
 import ./pairs { is_recommended_pair, times_together }
 import ./picks { Picks }
 import ./plan { Promotion, is_own_basket }
 
-pub type Status = running(lift: Lift) | on_hold(reason: Verdict)
+pub type Status = running(lift: Lift) | running_anyway(reason: Verdict) | on_hold(reason: Verdict)
+
+pub fn Status.label(self) -> Text {
+  match self {
+    :running(_) => "Running"
+    :running_anyway(_) => "Running anyway"
+    :on_hold(_) => "On hold"
+  }
+}
 
 // `seen` is the number of the promotion's own baskets that hold both products.
 pub data Judged { promotion: Promotion, seen: Int, status: Status }
 
-pub fn Judged.is_running(self) -> Bool { @status is :running(_) }
+pub fn Judged.qualifies(self) -> Bool { @status is :running(_) }
+
+pub fn Judged.is_running(self) -> Bool { @status is :running(_) | :running_anyway(_) }
 
 pub fn Judged.applies(self, basket: Basket) -> Bool {
   @is_running()
@@ -35,7 +45,9 @@ pub fn judge_promotion(promotion: Promotion, baskets: [Basket], comparison: Comp
 
   claim identical(result.promotion, promotion)
   claim result.seen == times_together(own, promotion.first, promotion.second)
-  claim result.is_running() == (forward or backward)
+  claim result.qualifies() == (forward or backward)
+  claim result.is_running()
+    == (forward or backward or (promotion.overrules_hold and result.seen >= 10))
 
   // Its lift is the highest that it's recommended with.
   claim if result.status is :running(lift) {
@@ -47,6 +59,7 @@ pub fn judge_promotion(promotion: Promotion, baskets: [Basket], comparison: Comp
   // It's said to have too few baskets only if it has.
   claim result.status != :on_hold(:recommended)
   claim if result.status == :on_hold(:too_few) { result.seen < 10 }
+  claim result.status is not :running_anyway(:recommended | :too_few)
 
   // Whatever the rule above becomes, it never runs on a handful of its own baskets.
   claim if result.is_running() {
@@ -67,7 +80,16 @@ pub fn judge_promotion(promotion: Promotion, baskets: [Basket], comparison: Comp
   one = judge_one(promotion.second, covered, Picks.only(promotion.first), comparison)
   other = judge_one(promotion.first, covered, Picks.only(promotion.second), comparison)
   best = if is_stronger(other, one) { other } else { one }
-  status = if best.is_recommended() { Status.running(best.lift) } else { :on_hold(best.verdict) }
+
+  // A handful is told by its count, since "less often" can be the verdict on one too.
+  status = if best.is_recommended() {
+    Status.running(best.lift)
+  } else if promotion.overrules_hold and best.seen >= min_sightings {
+    :running_anyway(best.verdict)
+  } else {
+    :on_hold(best.verdict)
+  }
+
   Judged { promotion, seen: best.seen, status }
 }
 

@@ -33,7 +33,7 @@ test "a promotion with no baskets at all is on hold" {
   expect judge_promotion(wine_and_cheese, [], :size).status == :on_hold(:too_few)
 }
 
-test "a promotion on hold has the same reason either way round" {
+test "a promotion has the same reason for its hold either way round, and run anyway" {
   (others, reason) = each(
     (copies(80, [:tea]) + copies(20, [:cola]), Verdict.slight),
     (copies(80, [:tea]), Verdict.chance),
@@ -43,7 +43,31 @@ test "a promotion on hold has the same reason either way round" {
   for (first, second) in [(Product.honey, Product.tea), (:tea, :honey)] {
     expect judge_promotion(Promotion { first, second }, baskets, :everything).status
       == :on_hold(reason)
+    overruled = Promotion { first, second, overrules_hold: true }
+    expect judge_promotion(overruled, baskets, :everything).status == :running_anyway(reason)
   }
+}
+
+test "a promotion can't be run anyway on a handful of its own baskets, whatever its reason" {
+  apart = copies(200, [:wine], :station) + copies(200, [:cheese], :station)
+  (count, others, wanted) = each(
+    (0, List<Basket>(), Status.on_hold(:too_few)),
+    (9, List<Basket>(), Status.on_hold(:too_few)),
+    (10, List<Basket>(), Status.running_anyway(:chance)),
+    (9, apart, Status.on_hold(:less_often)),
+    (10, apart, Status.running_anyway(:less_often)),
+  )
+  baskets =
+    copies(count, [:wine, :cheese], :station) + others + copies(300, [:wine, :cheese], :campus)
+  promotion = Promotion { ..wine_and_cheese, stores: Set.of([Store.station]), overrules_hold: true }
+  judged = judge_promotion(promotion, baskets, :everything)
+  expect (judged.seen, judged.status) == (count, wanted)
+}
+
+test "a promotion that qualifies has its lift, whatever its switch says" {
+  baskets = copies(10, [:wine, :cheese]) + copies(500, [:soap])
+  promotion = Promotion { ..wine_and_cheese, overrules_hold: each(false, true) }
+  expect judge_promotion(promotion, baskets, :everything).status == :running(51.0)
 }
 
 test "a promotion runs just if its baskets alone would put it on the first screen, with that lift" {

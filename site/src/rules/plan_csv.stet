@@ -18,7 +18,7 @@ pub fn write_csv(judged: [Judged], costs: [Usd]) -> Text {
       it.promotion.store_list().map(store => store.label).join(", "),
       it.promotion.time.label,
       "{it.promotion.percent}",
-      if it.is_running() { "Running" } else { "On hold" },
+      it.status.label(),
       if it.status is :running(lift) { lift.to_fixed(1) } else { "" },
       "{it.seen}",
       "{costs[at]}",

@@ -61,11 +61,15 @@ view PromotionRow(judged: Judged, cost: Usd) {
     <p class="evidence">
       match judged.status {
         :running(lift) => {
-          <span class="badge success state">"Running"</span>
+          <span class="badge success state">{judged.status.label()}</span>
           <span><b class="lift">{times(lift)}</b>" lift"</span>
         }
+        :running_anyway(reason) => {
+          <span class="badge danger state">{judged.status.label()}</span>
+          <span class="reason">{why_on_hold(reason)}</span>
+        }
         :on_hold(reason) => {
-          <span class="badge warning state">"On hold"</span>
+          <span class="badge warning state">{judged.status.label()}</span>
           <span class="reason">{why_on_hold(reason)}</span>
         }
       }
