@@ -59,5 +59,6 @@ test "tabbing back up the whole page never leaves the focus under the bar of pic
 test "clicking and typing at random breaks nothing" {
   set_time_limit(120s)
   planned = "/?picks=wine&plan=wine-cheese-10-all_day-campus.wine-pasta-25-evening-station-campus"
-  open_tab(each("/", "/?picks=oysters", "/?picks=milk.-dairy", planned)).run_random_steps(40)
+  held = "/?plan=wine-pasta-10-all_day-harborside.candles-champagne-10-all_day-station-anyway"
+  open_tab(each("/", "/?picks=oysters", "/?picks=milk.-dairy", planned, held)).run_random_steps(40)
 }

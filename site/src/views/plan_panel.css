@@ -23,10 +23,10 @@ h3 { margin: 0; font: 700 1rem var(--font-sans) }
 .lift { color: var(--gold) }
 .seen, .held .cost { color: var(--muted-foreground) }
 
-.terms { grid-column: 1 / -1; display: flex; flex-wrap: wrap; align-items: center; gap: 0.25rem 0.5rem }
+.terms, .run-anyway { grid-column: 1 / -1; display: flex; flex-wrap: wrap; align-items: center; gap: 0.25rem 0.5rem }
 select { width: auto }
 .stores { display: flex; flex-wrap: wrap }
-.stores label { display: flex; align-items: center; gap: 0.375rem; min-height: 2.25rem; padding-inline: 0.25rem 0.625rem; font-weight: 400; white-space: nowrap }
+label { display: flex; align-items: center; gap: 0.375rem; min-height: 2.25rem; padding-inline: 0.25rem 0.625rem; font-weight: 400; white-space: nowrap }
 
 @container (width > 48rem) {
   .promotion { grid-template-columns: 15rem minmax(0, 1fr) auto auto }

@@ -4,7 +4,7 @@ import icons { Icon }
 import widgets/toasts
 import ../dashboard
 import ../rules/catalog { Store, Usd }
-import ../rules/companions { Verdict }
+import ../rules/companions { Verdict, min_sightings }
 import ../rules/evidence { Judged }
 import ../rules/plan { Promotion, Time, max_promotions, percents }
 import ../rules/plan_csv { write_csv }
@@ -86,7 +86,35 @@ view PromotionRow(judged: Judged, cost: Usd) {
       <Icon name={icons.x}/>
     </button>
     <Terms promotion={@promotion} name={@name}/>
+    if @promotion.overrules_hold or not judged.qualifies() {
+      <RunAnyway judged={judged} name={@name}/>
+    }
   </li>
+}
+
+view RunAnyway(judged: Judged, name: Str) {
+  live promotion = judged.promotion
+  live is_handful = judged.seen < min_sightings
+  live note_id: HtmlName = "handful-{@promotion.first.name}-{@promotion.second.name}"
+
+  <div class="run-anyway">
+    <label>
+      <input
+        type="checkbox"
+        role="switch"
+        aria-label="Run anyway: {name}"
+        aria-describedby={if @is_handful { some(@note_id) } else { none }}
+        checked={@promotion.overrules_hold}
+        on.change={dashboard.change_promotion(Promotion { ..@promotion, overrules_hold: checked })}
+      />
+      "Run anyway"
+    </label>
+    if @is_handful {
+      <p class="note" id={@note_id}>
+        "Even with this on, it needs {min_sightings} baskets. Try more stores or another time."
+      </p>
+    }
+  </div>
 }
 
 view Terms(promotion: Promotion, name: Str) {
