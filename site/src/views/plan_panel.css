@@ -20,6 +20,7 @@ ol { margin: 0; padding: 0; list-style: none }
 
 h3 { margin: 0; font: 700 1rem var(--font-sans) }
 .evidence { grid-area: 2 / 1 / auto / -1; display: flex; flex-wrap: wrap; align-items: center; gap: 0.25rem 0.75rem; margin: 0 }
+.overruled { outline: 1px dashed }
 .lift { color: var(--gold) }
 .seen, .held .cost { color: var(--muted-foreground) }
 
@@ -27,6 +28,11 @@ h3 { margin: 0; font: 700 1rem var(--font-sans) }
 select { width: auto }
 .stores { display: flex; flex-wrap: wrap }
 label { display: flex; align-items: center; gap: 0.375rem; min-height: 2.25rem; padding-inline: 0.25rem 0.625rem; font-weight: 400; white-space: nowrap }
+
+/* With a line of its own, a reason isn't wrapped by a longer status, which would move the switch. */
+@container (width < 30rem) {
+  .reason { order: 1; flex-basis: 100% }
+}
 
 @container (width > 48rem) {
   .promotion { grid-template-columns: 15rem minmax(0, 1fr) auto auto }

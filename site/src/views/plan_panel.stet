@@ -53,7 +53,8 @@ view PromotionRow(judged: Judged, cost: Usd) {
   live promotion = judged.promotion
   live name = pair_name(@promotion.first, @promotion.second)
 
-  <li class="promotion" class.held={not judged.is_running()}>
+  // The row takes the focus if its switch goes as it's turned off.
+  <li class="promotion" tabindex="-1" class.held={not judged.is_running()}>
     <h3>
       <span aria-hidden="true">"{@promotion.first.emoji}{@promotion.second.emoji} "</span>
       <span class="name">{@name}</span>
@@ -65,7 +66,7 @@ view PromotionRow(judged: Judged, cost: Usd) {
           <span><b class="lift">{times(lift)}</b>" lift"</span>
         }
         :running_anyway(reason) => {
-          <span class="badge danger state">{judged.status.label()}</span>
+          <span class="badge danger state overruled">{judged.status.label()}</span>
           <span class="reason">{why_on_hold(reason)}</span>
         }
         :on_hold(reason) => {

@@ -381,3 +381,30 @@ test "a switch changes nothing outside the plan" {
   expect evidence(tab, 1)[0] == "Running anyway"
   expect before.size >= 6 and outside_the_plan(tab) == before
 }
+
+test "the keyboard reaches the switch after the stores, and stays in the row if the switch goes" {
+  set_time_limit(120s)
+  tab = open_tab("/?plan=wine-cheese-10-all_day-station.wine-pasta-10-all_day-harborside")
+  tab.resize(390, 700)
+  tab.press_in(store_box(2, :harborside), "tab")
+  tab.press("space")
+  expect tab.is_focused(pasta_switch) and evidence(tab, 2)[0] == "Running anyway"
+
+  tab.press_in(store_box(2, :station), "space")
+  tab.press_in(pasta_switch, "space")
+  expect tab.count(role(:switch)) == 0 and tab.is_focused(css(".promotion:nth-child(2)"))
+  tab.press("tab")
+  expect tab.is_focused("Remove Wine + Pasta from the plan")
+}
+
+test "on a phone, a switch stays under the finger when it's tapped, and nothing is cut off" {
+  set_time_limit(120s)
+  tab = open_tab("/?plan=wine-pasta-10-all_day-harborside.candles-champagne-10-all_day-station")
+  tab.resize(each(320, 360, 390), 700)
+  tab.focus(pasta_switch)
+  before = tab.bounding_box(pasta_switch)
+  tab.tap(pasta_switch)
+  expect evidence(tab, 1)[0] == "Running anyway" and tab.bounding_box(pasta_switch) == before
+  expect not tab.overflows_horizontally(css("html"))
+    and not tab.overflows_horizontally(css("#plan"))
+}
