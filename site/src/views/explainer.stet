@@ -39,7 +39,9 @@ pub view Explainer(on.close) {
       <p>
         <b>"A promotion needs evidence too. "</b>
         "It's judged on just the baskets from its stores and time, whatever is picked. If neither "
-        "product recommends the other there, it's on hold, and discounts nothing until one does."
+        "product recommends the other there, it's on hold, and discounts nothing until one does. "
+        "Turn on “Run anyway” to overrule a hold and count its cost, so long as at least "
+        "{min_sightings} of those baskets hold both products."
       </p>
       <p>
         <b>"Nothing is discounted twice. "</b>

@@ -45,6 +45,8 @@ test "the explanation covers the plan, and can be read to its end on a phone" {
     expect tab.has_text(role(:dialog), words)
   }
 
+  expect tab.has_text(role(:dialog), "“Run anyway” to overrule a hold")
+  expect tab.has_text(role(:dialog), "so long as at least 10 of those baskets")
   tab.click("Got it")
   expect tab.count(role(:dialog)) == 0
 }
