@@ -93,6 +93,20 @@ pub fn judge_promotion(promotion: Promotion, baskets: [Basket], comparison: Comp
   Judged { promotion, seen: best.seen, status }
 }
 
+// A switch lifts a hold and does nothing else. It never changes a count, a lift or a reason.
+pub proof fn only_lifts_a_hold(promotion: Promotion, baskets: [Basket], comparison: Comparison) {
+  spec off = judge_promotion(Promotion { ..promotion, overrules_hold: false }, baskets, comparison)
+  spec on = judge_promotion(Promotion { ..promotion, overrules_hold: true }, baskets, comparison)
+
+  claim on.seen == off.seen
+  claim match off.status {
+    :running(_) => on.status == off.status
+    :running_anyway(_) => false
+    :on_hold(reason) => on.status
+      == if off.seen >= 10 { :running_anyway(reason) } else { off.status }
+  }
+}
+
 // Verdicts are listed from the best to the worst.
 fn is_stronger(one: Companion, other: Companion) -> Bool {
   if one.verdict == other.verdict {
