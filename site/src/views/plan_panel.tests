@@ -408,3 +408,21 @@ test "on a phone, a switch stays under the finger when it's tapped, and nothing 
   expect not tab.overflows_horizontally(css("html"))
     and not tab.overflows_horizontally(css("#plan"))
 }
+
+test "a full plan's costs add up with those that run anyway, and leave out the handfuls" {
+  set_time_limit(120s)
+  others = Product.all[..12]
+  written = others.map(it => "wine-{it.name}-35-all_day-harborside-anyway")
+  tab = open_tab("/?plan={written.join(".")}")
+  own = by_hand.receipts().filter(it => it.store == :harborside)
+  run = others.filter(it => by_hand.together(:wine, it, own) >= 10)
+  states = tab.texts(css("#plan .state"))
+  expect Set.of(states).size == 3
+  expect states.map(it => it != "On hold") == others.map(it => run.has(it))
+
+  reach = own.count(it => it.products.has(:wine) and run.any(other => it.products.has(other)))
+  off_others = run.sum(it => by_hand.together(:wine, it, own) * ((it.price.units * 35 + 50) / 100))
+  shown = figures(tab)
+  expect shown[..12].sum(it => cents(it)) == cents(shown[12])
+  expect cents(shown[12]) == reach * 420 + off_others and shown[13] == "{reach} baskets"
+}
