@@ -59,9 +59,10 @@ These are proved, for any receipts, picks, plan and choice of "Lift against". Th
 | Nothing is recommended that's seen no more often than expected, or that's in every basket, or for picks that match every basket. | lift_rule.stet |
 | The list behind the first screen has every pair in which either product recommends the other, once, and no others, from the highest lift to the lowest. Each has the highest lift that it's recommended with, the count expected by chance that way round, and its true count, which is at least 10. | pairs.stet |
 | A plan has at most twelve promotions, and no pair twice, either way round. A new one goes last, and is refused only if it's a repeat or the thirteenth. Changing or removing one leaves the others as they were, in order. A store can be taken away unless it's the last. | plan.stet |
-| A promotion runs if, and only if, either product recommends the other among the baskets of its own stores and time. It has its true count there, and the highest lift that it's recommended with. None runs on fewer than 10 of those baskets. | evidence.stet |
-| No product on a receipt is discounted twice, and none misses a discount that applies to it. A promotion's cost is the sum of the rounded amounts off, wherever it has the highest percentage and no earlier one ties. One on hold costs nothing. | costs.stet |
-| The promotions' costs add up to the plan's, to the cent. The reach counts each basket that a running promotion applies to, once. | costs.stet |
+| A promotion qualifies if, and only if, either product recommends the other among the baskets of its own stores and time. It has its true count there, and the highest lift that it's recommended with. | evidence.stet |
+| A promotion runs if, and only if, it qualifies, or its switch is on and at least 10 of its own baskets hold both products. None runs on fewer, whatever its switch says. A switch never changes the count, the lift or the reason for a hold. | evidence.stet |
+| No product on a receipt is discounted twice, and none misses a discount that applies to it. A promotion's cost is the sum of the rounded amounts off, wherever it has the highest percentage and no earlier one ties. One that runs anyway is costed like any other, and one on hold costs nothing. | costs.stet |
+| The promotions' costs add up to the plan's, to the cent. The reach counts each basket that a running promotion applies to, once. Both include those that run anyway. | costs.stet |
 | Each basket is counted under its own size, hour and store, and each chart's counts add up to the number of baskets. The totals of products and of money are right. | profile.stet |
 | No invented receipt is empty, so the chart of sizes loses none by starting at 1. | invent.stet |
 
@@ -75,6 +76,7 @@ These are only tested too:
 
 - The two averages, the busiest hour, how a lift is rounded, the map's layout, what's on the invented receipts, the address, the search by name, and the message about picks that contradict each other.
 - A pair's extra baskets and extra sales, which reason a hold gives, reading the plan from an address, and the CSV. The costs are also compared with a plain till in costs.tests.
+- When a row shows its switch, that the switch stays set through other changes, and that it changes nothing outside the plan.
 - All that's drawn, including the cut to five cards and 70 threads. No claim covers a view, so page tests read back the figures, the bars' lengths and places on the map, and compare them with plain counts in site/src/by_hand.tests.
 - That Tab reaches every tooltip, that the focus stays clear of the bar of picks, that the highlighted overlap bar stays in view, and that the plan works by keyboard and fits a phone.
 
@@ -86,6 +88,6 @@ The page uses Stet's look, data table, MultiSelect, dialog, toasts, tooltips and
 
 - extra/tree_view selects one row, where the shelves need several picks, each required or excluded.
 - extra/zoomable takes over dragging, and the map always fits. On a phone its products are small, but each is also on the shelves.
-- extra/data_table draws both tables, but not the plan. A promotion is a small form on two lines, and the order breaks ties, so it mustn't be sorted.
+- extra/data_table draws both tables, but not the plan. A promotion is a small form on several lines, and the order breaks ties, so it mustn't be sorted.
 - MultiSelect would hide the stores that a promotion leaves out, so the five are checkboxes.
 - extra/undo isn't needed, since the browser's history holds each step.
