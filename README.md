@@ -45,40 +45,43 @@ With nothing picked, the table at the foot lists every recommended pair, from th
 
 ## Its rules
 
-These are proved, for any receipts, picks, plan and choice of "Lift against". The files are in site/src/rules.
+These are proved, for any receipts, picks, plan and choice of "Lift against". The files are in site/src/rules. The proofs cover how the figures are worked out. How the page shows them is only tested.
 
 | Rule | File |
 |-|-|
 | A basket counts once for a category, however many of its products it holds. | basket.stet |
 | A product's count is the number of baskets that hold it. | tally.stet |
-| The matching baskets are just those with everything that's required and nothing that's excluded. No product or category is picked twice, and setting or removing a pick changes no other. | picks.stet |
-| Each basket is in exactly one overlap bar, each bar counts just its own, and the bars add up to the total. The largest comes first, none is empty, and a bar's picks match just its baskets. | overlaps.stet |
+| The matching baskets are just those with everything that's required and nothing that's excluded. Nothing is picked twice, and setting or removing a pick changes no other. | picks.stet |
+| Each basket is in exactly one overlap bar, each bar counts just its own, and the bars add up to the total. The largest comes first, and none is empty. Narrowing to a bar leaves just its baskets. | overlaps.stet |
 | A product's expected count comes from just the comparable baskets, as they're described above. | baseline.stet |
 | Each product that isn't picked is ranked once, from the highest lift to the lowest. Its lift is its true count over its expected count, or 0 if none is expected. | companions.stet |
-| A companion is recommended if, and only if, it's in at least 10 matching baskets, has a lift of at least 1.2, and is at least three standard deviations above chance. The other verdicts follow from the same limits, and "Less often" from three standard deviations below chance, however few the baskets. | companions.stet |
-| Nothing is recommended that's seen no more often than expected, or that's in every basket, or for picks that match every basket. | lift_rule.stet |
-| The list behind the first screen has every pair in which either product recommends the other, once, and no others, from the highest lift to the lowest. Each has the highest lift that it's recommended with, the count expected by chance that way round, and its true count, which is at least 10. | pairs.stet |
+| A companion is recommended if, and only if, it's in at least 10 matching baskets, has a lift of at least 1.2, and is at least three standard deviations above chance. | companions.stet |
+| A product is "Less often" if it's at least three standard deviations below chance, however few its baskets. Otherwise it's "Too few to tell" in fewer than 10 baskets, "Could be chance" within three standard deviations, and "Too slight" if only its lift falls short. | companions.stet |
+| A recommended companion is always seen more often than expected. A product that's in every basket is never recommended, and picks that match every basket get no recommendations. | lift_rule.stet |
+| The list of pairs has just those in which either product recommends the other, once each, from the highest lift to the lowest. Each has its true count, which is at least 10. Its lift and expected count are from the way round that's recommended with the higher lift. | pairs.stet |
 | A plan has at most twelve promotions, and no pair twice, either way round. A new one goes last, and is refused only if it's a repeat or the thirteenth. Changing or removing one leaves the others as they were, in order. A store can be taken away unless it's the last. | plan.stet |
-| A promotion qualifies if, and only if, either product recommends the other among the baskets of its own stores and time. It has its true count there, and the highest lift that it's recommended with. | evidence.stet |
-| A promotion runs if, and only if, it qualifies, or its switch is on and at least 10 of its own baskets hold both products. None runs on fewer, whatever its switch says. A switch never changes the count, the lift or the reason for a hold. | evidence.stet |
-| No product on a receipt is discounted twice, and none misses a discount that applies to it. A promotion's cost is the sum of the rounded amounts off, wherever it has the highest percentage and no earlier one ties. One that runs anyway is costed like any other, and one on hold costs nothing. | costs.stet |
+| A promotion qualifies if, and only if, either product recommends the other among the baskets of its own stores and time. It has its true count there and, if it qualifies, the highest lift that it's recommended with. | evidence.stet |
+| A promotion runs if, and only if, it qualifies, or its switch is on and at least 10 of its own baskets hold both products. None runs on fewer, whatever its switch says. Its switch never changes its count, its lift or the reason for its hold. | evidence.stet |
+| A product on a receipt gets exactly one discount if any running promotion applies to it, and otherwise none. That's the highest percentage, from the earlier promotion in a tie. | costs.stet |
+| A promotion's cost is the sum of the discounts that it gives, each rounded to the nearest cent. One that runs anyway is costed like any other, and one on hold costs nothing. | costs.stet |
 | The promotions' costs add up to the plan's, to the cent. The reach counts each basket that a running promotion applies to, once. Both include those that run anyway. | costs.stet |
-| Each basket is counted under its own size, hour and store, and each chart's counts add up to the number of baskets. The totals of products and of money are right. | profile.stet |
-| No invented receipt is empty, so the chart of sizes loses none by starting at 1. | invent.stet |
+| Each basket is counted under its own size, hour and store, and each chart's counts add up to the number of baskets. The totals behind the average size and the average spend are right. | profile.stet |
+| No invented receipt is empty, so none is missing from the chart of sizes, which starts at 1. | invent.stet |
 
 Where the proofs stop:
 
-- **At the formulas.** lift_rule.stet says which baskets are comparable and what lift and chance are, and the code is proved to give its answers, rounding and all. That its formulas are those of a blind draw is only tested: on small cases worked by hand, against a plain ranking in model.tests, on the patterns planted in errands.stet, and on baskets that are filled blindly.
-- **At the rules' folder.** It's only tested that the page gives the rules the receipts, picks, comparison and plan that you chose, that it costs the promotions as they were judged, and that each view recommends just what the rules do. site/src/dashboard.tests changes each setting, and reads every part of the page but the table of pairs and the plan, whose own tests do the same.
-- **At a call that panics.** No claim says that there's none. Where the compiler can't prove an index, a sum or a `require`, it's checked at run time. That goes for a lift never being negative, and for an average needing a basket.
+- **At the formulas.** The code is proved to follow the formulas for lift and chance in lift_rule.stet. That these are the right statistics is only tested: on small cases worked by hand, against a plain ranking, on the patterns planted in the receipts, and on baskets that are filled blindly. A recommended pair can still be a fluke.
+- **At the address.** Every change to the picks or the plan is written into the address and read back, and that's only tested. So is opening a link, which skips without a message whatever it can't use.
+- **At the page.** It's only tested that the page uses the receipts, picks, "Lift against" and plan that you chose, that it costs each promotion by the status that it shows, and that it recommends just what the rules do. The tests change each setting, and read back each part of the page.
+- **At run-time errors.** It isn't proved that the page never stops with an error. A few things are checked as it runs, such as that a lift is never negative, and that an average has at least one basket.
 
 These are only tested too:
 
-- The two averages, the busiest hour, how a lift is rounded, the map's layout, what's on the invented receipts, the address, the search by name, and the message about picks that contradict each other.
-- A pair's extra baskets and extra sales, which reason a hold gives, reading the plan from an address, and the CSV. The costs are also compared with a plain till in costs.tests.
+- The two averages, the busiest hour, how a lift is rounded, the map's layout, what's on the invented receipts, the search by name, and the message about picks that contradict each other.
+- A pair's extra baskets and extra sales, which reason a hold gives, and the CSV.
 - When a row shows its switch, that the switch stays set through other changes, and that it changes nothing outside the plan.
-- All that's drawn, including the cut to five cards and 70 threads. No claim covers a view, so page tests read back the figures, the bars' lengths and places on the map, and compare them with plain counts in site/src/by_hand.tests.
-- That Tab reaches every tooltip, that the focus stays clear of the bar of picks, that the highlighted overlap bar stays in view, and that the plan works by keyboard and fits a phone.
+- All that's drawn, including the tables' order and showing only the top five cards and 70 threads. Page tests compare the figures, the bars' lengths and the places on the map with plain counts.
+- That Tab reaches every tooltip, that the focus stays clear of the bar of picks, that the highlighted overlap bar stays in view, and that the plan works by keyboard and fits a phone. REVIEWS.md has two small bugs that these tests miss.
 
 ## The code
 
