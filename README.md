@@ -32,6 +32,16 @@ With nothing picked, the table at the foot lists every recommended pair, from th
 - **The address** has the plan, as in `?plan=wine-pasta-25-evening-station-campus`, with a dot between promotions, and `-anyway` after the stores of one whose switch is on. One is skipped whole if any part of it makes no sense, if it repeats a pair, or if it would be the thirteenth.
 - **"Download plan"** saves a CSV with a line for each promotion. The discount is a plain percentage, such as 25, and the lift is blank for one that's on hold or running anyway.
 
+## Damaged links
+
+The page uses what it can of a link, and a message says what it couldn't.
+
+- **It counts the promotions and picks that weren't used,** whether as nonsense, as repeats or as over the limit. It also says if the receipts or "Lift against" couldn't be read, and the page then has its first receipts, or baskets of the same size.
+- **A parameter that's given twice** is read once. The later one's promotions or picks count as not used, and a later setting as not read, unless it agrees with the one in use.
+- **Empty parts,** such as after a final dot, and parameters that aren't ours get no message.
+- **The message stays** until it's dismissed, or the address no longer has those parts. Changing the picks, the plan or a setting rewrites just that part of the address.
+- **A link that's cut where it still makes sense can't be noticed.** One that ends just after a store may have lost more stores, a "Run anyway" or whole promotions, and opens with no message. Nor can a parameter whose name is damaged be told from one that isn't ours.
+
 ## What the brief left open
 
 - **Lift** is the number of matching baskets that hold a product, over the number that comparable baskets lead you to expect. It's shown with one decimal, or with two where one would round it up to 1.0 or 1.2.
@@ -71,7 +81,7 @@ These are proved, for any receipts, picks, plan and choice of "Lift against". Th
 Where the proofs stop:
 
 - **At the formulas.** The code is proved to follow the formulas for lift and chance in lift_rule.stet. That these are the right statistics is only tested: on small cases worked by hand, against a plain ranking, on the patterns planted in the receipts, and on baskets that are filled blindly. A recommended pair can still be a fluke.
-- **At the address.** Every change to the picks or the plan is written into the address and read back, and that's only tested. So is opening a link, which skips without a message whatever it can't use.
+- **At the address.** Every change to the picks or the plan is written into the address and read back, and that's only tested. So is opening a link, and that its message accounts for all that isn't used.
 - **At the page.** It's only tested that the page uses the receipts, picks, "Lift against" and plan that you chose, that it costs each promotion by the status that it shows, and that it recommends just what the rules do. The tests change each setting, and read back each part of the page.
 - **At run-time errors.** It isn't proved that the page never stops with an error. A few things are checked as it runs, such as that a lift is never negative, and that an average has at least one basket.
 

@@ -1,5 +1,6 @@
 // What the page says of a link that it can't use in full.
-import test_tabs { BrowserTab, css, open_tab, wait }
+import random
+import test_tabs { BrowserTab, css, open_tab, role, wait }
 import ./rules/catalog { Product }
 
 with test_tabs
@@ -27,7 +28,7 @@ test "a whole link gets no message, even with a final dot" {
 test "a link says which of its picks and settings weren't used" {
   (query, baskets, said) = each(
     ("picks=wine.cheese.pasta.-soap.-beer.-diapers.-lemons", "132", "1 pick wasn't used"),
-    ("picks=wine.chees&batch=2)", "1,162", "1 pick wasn't used and the receipts couldn't be read"),
+    ("picks=wine.chees&batch=2)", "1,162", "1 pick wasn't used, and the receipts couldn't be read"),
     ("picks=wine&compare=setting)", "1,162", "“Lift against” couldn't be read"),
   )
   tab = open_tab("/?{query}")
@@ -38,6 +39,65 @@ test "a link says which of its picks and settings weren't used" {
 test "a parameter that isn't ours gets no message" {
   tab = open_tab("/?picks=wine&utm_source=mail")
   expect tab.texts(css(".matching strong")) == ["1,162"] and warnings(tab).is_empty()
+}
+
+test "the message is in view on opening, and a screen reader gets it" {
+  set_time_limit(120s)
+  tab = open_tab("/?plan={two_promotions})&picks=chees&batch=x&compare=x#plan")
+  (width, height) = each((320, 568), (1400, 900))
+  tab.resize(width, height)
+  tab.click("Plan, 1 promotion")
+  tab.reload()
+  box = tab.bounding_box(css(".toast"))
+  expect 0.0 <= box.x and box.x + box.width <= F64(width)
+  expect 0.0 <= box.y and box.y + box.height <= F64(height)
+  expect warnings(tab).size == 1 and tab.texts(role(:alert)) == warnings(tab)
+}
+
+test "the message follows what's left in the address, and returns with Back" {
+  set_time_limit(120s)
+  tab = open_tab("/?plan={two_promotions})&picks=wine.chees.wine")
+  tab.click("New receipts")
+  expect warnings(tab) == ["In this link, 1 promotion and 2 picks weren't used."]
+  tab.click("Milk")
+  expect warnings(tab) == ["In this link, 1 promotion wasn't used."]
+  tab.type("Discount on Wine + Cheese", "20% off")
+  expect warnings(tab).is_empty() and tab.count(role(:alert)) == 0
+  tab.back()
+  expect warnings(tab) == ["In this link, 1 promotion wasn't used."]
+}
+
+test "a message that's dismissed stays away, unless there's more to say" {
+  set_time_limit(120s)
+  tab = open_tab("/?plan=tea-honey&picks=wine.chees&batch=2)")
+  tab.click("New receipts")
+  tab.click(css("[data-kind=warning] button", text: each("OK", "×")))
+  tab.click("Milk")
+  tab.back()
+  expect warnings(tab).is_empty() and tab.count(role(:alert)) == 0
+  tab.back()
+  expect warnings(tab)
+    == ["In this link, 1 promotion and 1 pick weren't used, and the receipts couldn't be read."]
+}
+
+test "no address that the page makes from a sound one gets the message" {
+  set_time_limit(120s)
+  tab = open_tab(
+    "/?%70icks=wine.&picks=&batch=4294967295&compare=&plan={two_promotions}.&to=a%26b#c"
+  )
+  always(
+    () => warnings(tab).is_empty(),
+    () => {
+      for control in ["New receipts", "Wine, required", "Dairy", "Clear picks", "Bread"] {
+        tab.click(control)
+      }
+
+      tab.type("Lift against", "All baskets")
+      tab.type("Time for Wine + Pasta", "Evening")
+      tab.click("Remove Wine + Cheese from the plan")
+      tab.run_random_steps(20)
+    },
+  )
 }
 
 type Name = picks | plan | batch | compare | utm_source
@@ -90,13 +150,14 @@ fn parameter_from(name: Name, choices: [u8]) -> Parameter {
   Parameter { name, parts: choices.first_items(most).map(it => copy words[it % words.size]) }
 }
 
-test "no link loses a promotion, pick or setting without saying so" (
-  drawn: List<(Name, List<u8>)>,
-) {
-  set_time_limit(240s)
-  check_nothing_is_lost(
-    drawn.first_items(6).map(((name, choices)) => parameter_from(name, choices))
-  )
+// Each link takes a second or two to open, so this draws from a few seeds.
+test "no link loses a promotion, pick or setting without saying so" {
+  set_time_limit(120s)
+  var dice = random.new(each(0..20))
+  check_nothing_is_lost(List.filled_by(1 + dice.below(6), _ => {
+    choices = List.filled_by(1 + dice.below(4), _ => u8(dice.below(256)))
+    parameter_from(Name.all[dice.below(Name.all.size)], choices)
+  }))
 }
 
 test "nor does one that's over both limits, or that gives each parameter twice" {

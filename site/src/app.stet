@@ -3,6 +3,7 @@ import widgets/tooltips
 import ./dashboard
 import ./views/charts { Charts }
 import ./views/findings { Findings }
+import ./views/link_warning { LinkWarning }
 import ./views/orbit_map { OrbitMap }
 import ./views/overlap_chart { OverlapChart }
 import ./views/pair_table { PairTable }
@@ -14,6 +15,7 @@ import ./views/settings { Settings }
 import ./views/shelves { Shelves }
 
 view Page() {
+  <LinkWarning/>
   <div class="awning"></div>
   <div class="page">
     <header class="masthead">

@@ -7,7 +7,7 @@ import ./rules/companions { Companion, rank_companions }
 import ./rules/costs { Costs }
 import ./rules/evidence { judge_promotion }
 import ./rules/invent { invent_receipts }
-import ./rules/link { read_picks, read_plan, write_picks, write_plan }
+import ./rules/link { Unused, query_of, read_batch, read_picks, read_plan, write_picks, write_plan }
 import ./rules/pairs { recommended_pairs }
 import ./rules/picks { Pick, Picks, max_picks }
 import ./rules/plan { Plan, Promotion, max_promotions }
@@ -18,6 +18,7 @@ live batch = read_batch(router.query("batch") else "") else 1
 pub live picked = read_picks(router.query("picks") else "")
 pub live comparison = Comparison.from_name(router.query("compare") else "") else :size
 pub live planned = read_plan(router.query("plan") else "")
+pub live unused = Unused.of(query_of(router.url), @planned, @picked, @batch, @comparison)
 
 pub live receipts = invent_receipts(@batch, receipt_count)
 pub live matching = @picked.narrow(@receipts)
@@ -32,8 +33,6 @@ pub fn companion(product: Product) -> Companion? {
 }
 
 pub fn is_recommended(product: Product) -> Bool { companion(product)?.is_recommended() else false }
-
-fn read_batch(text: Str) -> u32? { u32.of(try text.to_int()) }
 
 pub fn next_batch() {
   router.step(router.with_current_query("?batch={@batch +% 1}"))

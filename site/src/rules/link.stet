@@ -1,10 +1,14 @@
 // Picks and the plan as they're written in the page's address, such as "pasta.-drinks" and
 // "wine-cheese-10-all_day-station.wine-pasta-25-evening-station-campus-anyway".
+import url { Param }
+import ./baseline { Comparison }
 import ./catalog { Product, Store, Topic }
 import ./picks { Pick, Picks }
 import ./plan { Percent, Plan, Promotion, Stores, Time }
 
 const anyway = "-anyway"
+
+fn parts_of(text: Str) -> List<Str> { text.split('.').list().filter(part => not part.is_empty()) }
 
 pub fn write_picks(picks: Picks) -> Text {
   picks.all
@@ -14,7 +18,7 @@ pub fn write_picks(picks: Picks) -> Text {
 
 // Anyone can edit an address, so words that mean nothing here are skipped.
 pub fn read_picks(text: Str) -> Picks {
-  Picks.of(text.split('.').list().filter_map(word => read_pick(word)))
+  Picks.of(parts_of(text).filter_map(word => read_pick(word)))
 }
 
 fn read_pick(word: Str) -> Pick? {
@@ -33,7 +37,7 @@ fn write_promotion(it: Promotion) -> Text {
 
 // A promotion is skipped whole if any part of it makes no sense.
 pub fn read_plan(text: Str) -> Plan {
-  Plan.of(text.split('.').list().filter_map(part => read_promotion(part)))
+  Plan.of(parts_of(text).filter_map(part => read_promotion(part)))
 }
 
 fn read_promotion(text: Str) -> Promotion? {
@@ -52,4 +56,48 @@ fn read_promotion(text: Str) -> Promotion? {
     time: try Time.from_name(time),
     overrules_hold: text.ends_with(anyway),
   }
+}
+
+pub fn read_batch(text: Str) -> u32? { u32.of(try text.to_int()) }
+
+// What an address holds that the page isn't using.
+pub data Unused {
+  promotions: Int = 0,
+  picks: Int = 0,
+  has_batch: Bool = false,
+  has_comparison: Bool = false,
+}
+
+// This takes what's in use from all that's written, so it needn't know why anything was skipped.
+// It also sees a parameter that's given twice, of which the page only reads the first.
+pub fn Unused.of(
+  query: [Param],
+  planned: Plan,
+  picked: Picks,
+  batch: u32,
+  comparison: Comparison,
+) -> Unused {
+  Unused {
+    promotions: values_of(query, "plan").sum(it => parts_of(it).size) - planned.all.size,
+    picks: values_of(query, "picks").sum(it => parts_of(it).size) - picked.all.size,
+    has_batch: values_of(query, "batch").any(it => read_batch(it) != batch),
+    has_comparison: values_of(query, "compare").any(it => it != comparison.name),
+  }
+}
+
+pub fn Unused.is_within(self, other: Unused) -> Bool {
+  @promotions <= other.promotions
+    and @picks <= other.picks
+    and (other.has_batch or not @has_batch)
+    and (other.has_comparison or not @has_comparison)
+}
+
+pub fn query_of(address: Str) -> List<Param> {
+  (before_fragment, _) = address.cut('#')
+  (_, query) = before_fragment.cut('?')
+  url.parse_query(query else "")
+}
+
+fn values_of(query: [Param], name: Str) -> List<Text> {
+  query.filter(it => it.name == name and not it.value.is_empty()).map(it => copy it.value)
 }

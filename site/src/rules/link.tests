@@ -68,3 +68,16 @@ test "a store that's named twice counts once" {
   expect write_plan(read_plan("tea-honey-5-morning-campus-station-campus"))
     == "tea-honey-5-morning-station-campus"
 }
+
+test "all of an address that the page wrote is in use" (
+  promotions: List<Promotion>,
+  wanted: List<Pick>,
+  batch: u32,
+  comparison: Comparison,
+) {
+  (planned, picked) = (Plan.of(promotions), Picks.of(wanted))
+  (plan_text, picks_text) = (write_plan(planned), write_picks(picked))
+  query = query_of("/?plan={plan_text}&picks={picks_text}&batch={batch}&compare={comparison.name}")
+  expect Unused.of(query, read_plan(plan_text), read_picks(picks_text), batch, comparison)
+    == Unused {}
+}
