@@ -18,6 +18,13 @@ pub fn write_picks(picks: Picks) -> Text {
 
 // Anyone can edit an address, so words that mean nothing here are skipped.
 pub fn read_picks(text: Str) -> Picks {
+  // Unused.of goes by the number of picks, so that has to fall short whenever a part is lost.
+  spec parts = parts_of(text)
+  claim result.all.size <= parts.size
+  claim if result.all.size == parts.size {
+    every at, part in parts { read_pick(part) == some(result.all[at]) }
+  }
+
   Picks.of(parts_of(text).filter_map(word => read_pick(word)))
 }
 
@@ -37,6 +44,12 @@ fn write_promotion(it: Promotion) -> Text {
 
 // A promotion is skipped whole if any part of it makes no sense.
 pub fn read_plan(text: Str) -> Plan {
+  spec parts = parts_of(text)
+  claim result.all.size <= parts.size
+  claim if result.all.size == parts.size {
+    every at, part in parts { read_promotion(part) == some(result.all[at]) }
+  }
+
   Plan.of(parts_of(text).filter_map(part => read_promotion(part)))
 }
 

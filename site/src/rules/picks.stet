@@ -20,6 +20,7 @@ pub type Picks { pub readonly all: List<Pick> = [] }
 pub fn Picks.of(picks: [Pick]) -> Picks {
   spec is_valid = picks.size <= max_picks and picks.all_distinct(pick => pick.topic)
   claim if is_valid { result.all == picks }
+  claim result.all.size < picks.size or result.all == picks
 
   var kept = Picks {}
   for pick in picks { _ = kept.set(pick) }

@@ -84,6 +84,8 @@ pub type Plan { pub readonly all: List<Promotion> = [] }
 
 // Repeats of a pair, and promotions past the limit, are left out.
 pub fn Plan.of(promotions: [Promotion]) -> Plan {
+  claim result.all.size < promotions.size or identical(result.all, promotions)
+
   var kept = Plan {}
   for promotion in promotions { _ = kept.add(promotion) }
   kept
@@ -94,7 +96,7 @@ pub fn Plan.has(self, one: Product, other: Product) -> Bool { @all.any(it => it.
 // Returns false if the pair is already in the plan, or there's no room for it.
 pub fn Plan.add(edit self, promotion: Promotion) -> Bool {
   claim result == (old @all.size < 12 and every it in old @all { not are_one_pair(it, promotion) })
-  claim if result { @all == old @all + [promotion] } else { identical(self, old self) }
+  claim if result { identical(@all, old @all + [promotion]) } else { identical(self, old self) }
 
   if @has(promotion.first, promotion.second) or @all.size >= max_promotions { return false }
   @all.push(promotion)
