@@ -1,4 +1,4 @@
-import test_tabs { BrowserTab, css, open_tab, role }
+import test_tabs { BoundingBox, BrowserTab, css, open_tab, role }
 import ../by_hand
 import ../rules/catalog { Product }
 
@@ -425,4 +425,39 @@ test "a full plan's costs add up with those that run anyway, and leave out the h
   shown = figures(tab)
   expect shown[..12].sum(it => cents(it)) == cents(shown[12])
   expect cents(shown[12]) == reach * 420 + off_others and shown[13] == "{reach} baskets"
+}
+
+fn open_at_plan(written: Str, width: Int) -> BrowserTab {
+  tab = open_tab("/?plan={written}")
+  tab.resize(width, 760)
+  tab.tap(css(".to-plan"))
+  tab
+}
+
+fn store_places(tab: BrowserTab) -> List<BoundingBox> {
+  Store.all.map(store => tab.bounding_box(store_box(1, store)))
+}
+
+test "the store boxes stay put as a hold lifts, so two taps move a promotion to another store" {
+  set_time_limit(120s)
+  tab = open_at_plan("wine-pasta-10-all_day-harborside", each(320, 390, 768, 1400))
+  before = store_places(tab)
+  tab.tap(store_box(1, :station))
+  expect evidence(tab, 1)[0] == "Running" and figures(tab) == ["$256.19", "$256.19", "187 baskets"]
+  expect store_places(tab) == before
+  tab.tap(store_box(1, :harborside))
+  expect stores_of(tab, 1) == [:station] and figures(tab) == ["$190.43", "$190.43", "139 baskets"]
+  expect store_places(tab) == before
+}
+
+test "the first of three promotions keeps its boxes still as its hold begins and lifts" {
+  set_time_limit(120s)
+  others = "wine-cheese-10-all_day-station.cake-candles-10-all_day-station"
+  tab = open_at_plan("wine-pasta-10-all_day-station-harborside.{others}", 390)
+  before = store_places(tab)
+  for (state, seen) in [("On hold", "48 baskets"), ("Running", "187 baskets")] {
+    tab.tap(store_box(1, :station))
+    expect evidence(tab, 1)[0] == state and evidence(tab, 1)[2] == seen
+    expect store_places(tab) == before
+  }
 }
