@@ -461,3 +461,66 @@ test "the first of three promotions keeps its boxes still as its hold begins and
     expect store_places(tab) == before
   }
 }
+
+// These are on both sides of each width at which the page or a row is laid out differently.
+const widths: List<Int> = [
+  320, 340, 360, 390, 430, 470, 500, 520, 560, 620, 700, 768, 820, 896, 900, 1000, 1100, 1160, 1200,
+  1240, 1280, 1400, 1920,
+]
+
+const milk_switch = "[aria-label='Run anyway: Milk + Oat milk']"
+
+type Layout = List<(F64, F64)>
+
+// Where the plan's controls are from the top of the page, and then where the page ends. A page that
+// gets shorter moves everything, if it's scrolled to its foot.
+fn layout_at(tab: BrowserTab, width: Int) -> Layout {
+  tab.resize(width, 760)
+  expect not tab.overflows_horizontally(css("html, #plan, .evidence"))
+  body = tab.bounding_box(css("body"))
+  boxes = tab.bounding_boxes(css("#plan button, .terms select, .terms input, {milk_switch}"))
+  boxes.map(it => (it.x, it.y - body.y)) + [(body.x, body.height)]
+}
+
+fn check_unmoved(tab: BrowserTab, before: [Layout]) {
+  var moved_at = List<Int>()
+  for at, width in widths {
+    if layout_at(tab, width) != before[at] { moved_at.push(width) }
+  }
+
+  expect moved_at == []
+}
+
+fn tick_other_stores(tab: BrowserTab, position: Int) {
+  for store in Store.all.filter(it => it != :station) { tab.click(store_box(position, store)) }
+}
+
+test "no control in the plan moves at any width, whatever happens to a status, count or cost" {
+  set_time_limit(240s)
+  written: List<Text> = [
+    "champagne-chocolate-10-morning-station",
+    "milk-oat_milk-10-afternoon-high_street-anyway",
+    "wine-cheese-5-morning-station",
+    "wine-pasta-10-all_day-harborside",
+  ]
+  tab = open_tab("/?picks=milk.-dairy&plan={written.join(".")}")
+  expect tab.texts(css("#plan .state")) == List.filled(4, "On hold")
+  before = widths.map(width => layout_at(tab, width))
+
+  tab.type("Time for Milk + Oat milk", "All day")
+  expect evidence(tab, 2)[..2] == ["Running anyway", "Less often than by chance"]
+  check_unmoved(tab, before)
+  tab.click(store_box(4, :station))
+  expect evidence(tab, 4)[0] == "Running"
+  check_unmoved(tab, before)
+  tab.type("Time for Wine + Cheese", "All day")
+  tick_other_stores(tab, 3)
+  check_unmoved(tab, before)
+  tab.type("Discount on Wine + Cheese", "50% off")
+  expect figures(tab)[2] == "$4,541.25"
+  check_unmoved(tab, before)
+  tab.type("Time for Champagne + Chocolate", "All day")
+  tick_other_stores(tab, 1)
+  expect tab.count(css("#plan .note")) == 0
+  check_unmoved(tab, before)
+}
