@@ -28,6 +28,7 @@ With nothing picked, the table at the foot lists every recommended pair, from th
 - **Otherwise it's on hold,** and discounts nothing. The two ways round can fall short for different reasons, and it gives the first that applies of: too slight, could be chance, too few, less often.
 - **"Run anyway"** overrules a hold. The promotion is then "Running anyway": it discounts, bears costs and counts in the reach as a running one does, keeps its count and the reason for the hold, and shows no lift. The switch is off at first, and stays as it's set whatever else changes. A promotion that qualifies is "Running" whatever its switch says, and shows the switch only while that's on.
 - **Nothing runs on fewer than 10 baskets** of its own stores and time, whatever the reason for its hold. Its row says so. Its switch can still be set, and takes effect once it has 10.
+- **A row's controls stay where they are** as its stores, time or discount change, at every width from 320 up. So each row keeps room for the switch, and for the note about 10 baskets, even when it shows neither.
 - **The cost.** A running promotion takes its discount off both prices in each of its baskets that holds both. Each amount is rounded to the nearest cent, halves up. A product on a receipt gets only the highest percentage that applies, and that promotion bears the cost, or the earlier one in a tie. **The reach** is the number of baskets that get any discount.
 - **The address** has the plan, as in `?plan=wine-pasta-25-evening-station-campus`, with a dot between promotions, and `-anyway` after the stores of one whose switch is on. One is skipped whole if any part of it makes no sense, if it repeats a pair, or if it would be the thirteenth.
 - **"Download plan"** saves a CSV with a line for each promotion. The discount is a plain percentage, such as 25, and the lift is blank for one that's on hold or running anyway.

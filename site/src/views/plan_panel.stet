@@ -44,8 +44,9 @@ view Totals() {
   <p class="totals" role="status">
     "On these receipts it costs "
     <strong class="plan-cost">{dollars(dashboard.plan_costs.total)}</strong>
-    " and reaches "
-    <strong class="reach">{baskets_text(dashboard.plan_costs.reach)}</strong>
+    <span>
+      " and reaches "<strong class="reach">{baskets_text(dashboard.plan_costs.reach)}</strong>
+    </span>
   </p>
 }
 
@@ -63,7 +64,7 @@ view PromotionRow(judged: Judged, cost: Usd) {
       match judged.status {
         :running(lift) => {
           <span class="badge success state">{judged.status.label()}</span>
-          <span><b class="lift">{times(lift)}</b>" lift"</span>
+          <span class="strength"><b class="lift">{times(lift)}</b>" lift"</span>
         }
         :running_anyway(reason) => {
           <span class="badge danger state overruled">{judged.status.label()}</span>
@@ -87,9 +88,7 @@ view PromotionRow(judged: Judged, cost: Usd) {
       <Icon name={icons.x}/>
     </button>
     <Terms promotion={@promotion} name={@name}/>
-    if @promotion.overrules_hold or not judged.qualifies() {
-      <RunAnyway judged={judged} name={@name}/>
-    }
+    <RunAnyway judged={judged} name={@name}/>
   </li>
 }
 
@@ -99,22 +98,27 @@ view RunAnyway(judged: Judged, name: Str) {
   live note_id: HtmlName = "handful-{@promotion.first.name}-{@promotion.second.name}"
 
   <div class="run-anyway">
-    <label>
-      <input
-        type="checkbox"
-        role="switch"
-        aria-label="Run anyway: {name}"
-        aria-describedby={if @is_handful { some(@note_id) } else { none }}
-        checked={@promotion.overrules_hold}
-        on.change={dashboard.change_promotion(Promotion { ..@promotion, overrules_hold: checked })}
-      />
-      "Run anyway"
-    </label>
-    if @is_handful {
-      <p class="note" id={@note_id}>
-        "Even with this on, it needs {min_sightings} baskets. Try more stores or another time."
-      </p>
-    }
+    <div class="switch">
+      if @promotion.overrules_hold or not judged.qualifies() {
+        <label>
+          <input
+            type="checkbox"
+            role="switch"
+            aria-label="Run anyway: {name}"
+            aria-describedby={if @is_handful { some(@note_id) } else { none }}
+            checked={@promotion.overrules_hold}
+            on.change={dashboard.change_promotion(Promotion {
+              ..@promotion,
+              overrules_hold: checked,
+            })}
+          />
+          "Run anyway"
+        </label>
+      }
+    </div>
+    <p class={if @is_handful { "note" } else { "room-for-note" }} id={@note_id}>
+      "Even with this on, it needs {min_sightings} baskets. Try more stores or another time."
+    </p>
   </div>
 }
 

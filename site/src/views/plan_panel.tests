@@ -464,7 +464,7 @@ test "the first of three promotions keeps its boxes still as its hold begins and
 
 // These are on both sides of each width at which the page or a row is laid out differently.
 const widths: List<Int> = [
-  320, 340, 360, 390, 430, 470, 500, 520, 560, 620, 700, 768, 820, 896, 900, 1000, 1100, 1160, 1200,
+  320, 342, 360, 390, 412, 470, 500, 520, 560, 620, 700, 768, 820, 896, 900, 1000, 1100, 1160, 1200,
   1240, 1280, 1400, 1920,
 ]
 
