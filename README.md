@@ -16,6 +16,8 @@ Click a product or a category on the shelves to require it, again to exclude it,
 
 The best companions come first. On the round map they're pulled toward your picks, and the table at the foot has every product's figures. Between them are charts of basket size, hour and store, the exact overlaps among your picks, which can be clicked, and the receipts themselves. Point at a chart's bar, or tab to it, for its figures. Back undoes a click, and a copied address shows the same thing to someone else.
 
+In a high-contrast theme, the matching baskets' bars are solid and all baskets' are outlined. What's required has the theme's highlight, and what's excluded is struck out, with a dashed border on the shelves.
+
 Try Diapers. Try Champagne, whose highest lift is too rare to recommend. Or pick Soap and set "Lift against" to "All baskets", to see how many false companions a full cart makes.
 
 ## Planning promotions

@@ -25,3 +25,8 @@ figcaption { display: flex; flex-wrap: wrap; align-items: baseline; justify-cont
 .legend { display: flex; align-items: center; gap: 0.35rem; font-size: 0.75rem }
 .key { position: static; flex: none; width: 0.7rem; height: 0.7rem; border-radius: 3px }
 .key.usual { margin-inline-start: 0.6rem }
+
+@media (forced-colors: active) {
+  .usual { border: 1px solid CanvasText }
+  .fill { background: Highlight }
+}

@@ -58,3 +58,15 @@ svg { position: absolute; inset: 0; width: 100%; height: 100% }
 .picks-2, .picks-3, .picks-4 { font-size: 4.1cqw }
 .struck { position: relative }
 .struck::after { content: ""; position: absolute; inset: 0; background: linear-gradient(135deg, #0000 45%, var(--excluded) 0 55%, #0000 0) }
+
+/* Left to itself, the browser would drop the gold, and draw a patch behind each emoji that makes a
+   solid border look dashed. */
+@media (forced-colors: active) {
+  .planet, .hub { forced-color-adjust: none; border-color: CanvasText; outline-color: CanvasText; background: Canvas }
+  .planet, .hub, .planet b { color: CanvasText }
+  .recommended { border-color: var(--gold); box-shadow: 0 0 0 2.5px var(--gold) }
+  .struck::after { background: linear-gradient(135deg, #0000 41%, Canvas 0 45%, CanvasText 0 55%, Canvas 0 59%, #0000 0) }
+  .aisle, .ring-label { fill: CanvasText }
+  .ring-label { stroke: Canvas }
+  .ring, .ring.usual { fill: none; stroke: CanvasText }
+}

@@ -37,3 +37,12 @@
 .cut { mask: linear-gradient(115deg, #000 84%, #0000 0 85.5%, #000 0 86.5%, #0000 0 88%, #000 0) }
 
 .total { display: flex; justify-content: space-between; margin: auto 0 0; padding-top: 0.5rem; border-top: 1px solid var(--border) }
+
+@media (forced-colors: active) {
+  .strip span { outline: 1px solid CanvasText; outline-offset: -1px }
+  .strip .current { outline: 0; background: Highlight }
+  .fill { background: CanvasText }
+  .overlap[aria-current] { forced-color-adjust: none; outline-color: HighlightText; background: linear-gradient(Highlight 0 0), Canvas; color: HighlightText }
+  [aria-current] .fill { background: HighlightText }
+  [aria-current] .share { color: inherit }
+}

@@ -31,3 +31,8 @@
   .matching { font-size: 0.75rem }
   .field { grid-area: 2 / 1 }
 }
+
+@media (forced-colors: active) {
+  .field :global(.chip) { border: 1px solid }
+  .field :global(.chip:has(.excluded)) { border-style: dashed }
+}

@@ -22,3 +22,7 @@ li, .total { display: flex; justify-content: space-between; margin: 0 }
 li, .total, .note span { padding-inline: 0.25rem }
 .picked { background: var(--success-soft); color: var(--success) }
 .companion { background: var(--gold-soft); color: var(--gold) }
+
+@media (forced-colors: active) {
+  .picked { forced-color-adjust: none; background: Highlight; color: HighlightText }
+}

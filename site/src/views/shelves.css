@@ -53,3 +53,10 @@ header { padding-inline: 0.375rem }
   .shelf { scroll-snap-align: start }
   .sign, .tile { padding-block: 0.45rem }
 }
+
+@media (forced-colors: active) {
+  .required { forced-color-adjust: none; outline-color: CanvasText; background: Highlight }
+  .required, .required .count { color: HighlightText }
+  /* The margin makes up for the thicker border, so that nothing moves. */
+  .excluded { margin: -1px; border: 2px dashed }
+}
