@@ -85,3 +85,24 @@ test "the keyboard shows a bar's figures, as the pointer does" {
     "1 product: {singles} baskets, {share(singles, 8000)} of these and {share(singles, 8000)} overall",
   ]
 }
+
+test "a bar's tooltip doesn't keep its old figures after Back" {
+  set_time_limit(120s)
+  tab = open_tab("/")
+  tab.click("Wine")
+  tab.click("Cheese")
+  if each("keyboard", "pointer") == "keyboard" {
+    tab.press_in(css("#stores .bar:first-child"), "tab")
+  } else {
+    tab.hover(css("#stores .bar:nth-child(2)"))
+  }
+
+  wait(1s)
+  expect tab.texts(role(:tooltip)) == ["Station: 114 baskets, 22.0% of these and 17.6% overall"]
+  tab.back()
+  for _ in 0..2 {
+    expect tab.texts(role(:tooltip))
+      .all(it => it == "Station: 259 baskets, 22.3% of these and 17.6% overall")
+    wait(10s)
+  }
+}
