@@ -1,4 +1,4 @@
-import test_tabs { BrowserTab, css, open_tab, role }
+import test_tabs { BrowserTab, css, open_tab, role, wait }
 
 with test_tabs
 
@@ -61,4 +61,38 @@ test "clicking and typing at random breaks nothing" {
   planned = "/?picks=wine&plan=wine-cheese-10-all_day-campus.wine-pasta-25-evening-station-campus"
   held = "/?plan=wine-pasta-10-all_day-harborside.candles-champagne-10-all_day-station-anyway"
   open_tab(each("/", "/?picks=oysters", "/?picks=milk.-dairy", planned, held)).run_random_steps(40)
+}
+
+fn open_tooltip(tab: BrowserTab, kind: Str, how: Str) {
+  match how {
+    "pointer" => tab.hover(css(kind))
+    else => {
+      tab.press_in(css(kind), "shift+tab")
+      tab.press("tab")
+    }
+  }
+
+  wait(1s)
+}
+
+// Back and Forward change the page with no press or key, either of which would close a tooltip.
+test "an open tooltip says just what its element does now, whatever changes and however it opened" {
+  set_time_limit(240s)
+  kind = each("#hours .bar:nth-child(5)", "#planet-garlic", ".flip")
+  how = each("keyboard", "pointer")
+  tab = open_tab("/?picks=wine")
+  tab.click("New receipts")
+  tab.type("Lift against", "All baskets")
+  tab.click("Wine, required")
+  for step in 0..6 {
+    tab.hover(css("h1"))
+    open_tooltip(tab, kind, how)
+    expect tab.texts(role(:tooltip)) == [tab.attribute(css(kind), "data-tip") else ""]
+    if step < 3 { tab.back() } else { tab.forward() }
+    for _ in 0..2 {
+      now = tab.attribute(css(kind), "data-tip") else ""
+      expect tab.texts(role(:tooltip)).filter(it => it != now) == []
+      wait(1s)
+    }
+  }
 }
