@@ -14,7 +14,7 @@ A dashboard for a grocer who's planning promotions. It invents 8,000 receipts fr
 
 Click a product or a category on the shelves to require it, again to exclude it, and again to let it go. You can also type its name. Up to six things can be picked at once.
 
-The best companions come first. On the round map they're pulled toward your picks, and the table at the foot has every product's figures. Between them are charts of basket size, hour and store, the exact overlaps among your picks, which can be clicked, and the receipts themselves. Point at a chart's bar, or tab to it, for its figures. Back undoes a click, and a copied address shows the same thing to someone else.
+The best companions come first. On the round map they're pulled toward your picks, and the table at the foot has every product's figures. Between them are charts of basket size, hour and store, the exact overlaps among your picks, which can be clicked, and the receipts themselves. Point at a chart's bar, or tab to it, for its figures. A tooltip never outlasts the figures that it gives. Back undoes a click, and a copied address shows the same thing to someone else.
 
 In a high-contrast theme, the matching baskets' bars are solid and all baskets' are outlined. What's required has the theme's highlight, and what's excluded is struck out, with a dashed border on the shelves.
 

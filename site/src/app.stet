@@ -1,3 +1,4 @@
+import router
 import widgets/toasts
 import widgets/tooltips
 import ./dashboard
@@ -26,7 +27,9 @@ view Page() {
     <div class="floor"><Shelves/><Answers/></div>
   </div>
   <toasts.ToastList/>
-  <tooltips.Tooltips/>
+
+  // A tooltip keeps the words that it opened with, and any figure may change with the address.
+  <tooltips.Tooltips key={router.url}/>
 }
 
 view Answers() {

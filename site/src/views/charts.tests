@@ -100,9 +100,14 @@ test "a bar's tooltip doesn't keep its old figures after Back" {
   wait(1s)
   expect tab.texts(role(:tooltip)) == ["Station: 114 baskets, 22.0% of these and 17.6% overall"]
   tab.back()
+
+  // With one pick the cards gain buttons, which moves High Street's bar under a resting pointer.
+  current: List<Text> = [
+    "Station: 259 baskets, 22.3% of these and 17.6% overall",
+    "High Street: 229 baskets, 19.7% of these and 27.6% overall",
+  ]
   for _ in 0..2 {
-    expect tab.texts(role(:tooltip))
-      .all(it => it == "Station: 259 baskets, 22.3% of these and 17.6% overall")
+    expect tab.texts(role(:tooltip)).all(it => current.has(it))
     wait(10s)
   }
 }
