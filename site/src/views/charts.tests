@@ -1,4 +1,4 @@
-import test_tabs { BrowserTab, css, open_tab, role, wait }
+import test_tabs { BrowserTab, css, open_blank_tab, open_tab, role, wait }
 import ../by_hand { percent_in, receipts, receipts_with, share }
 import ../rules/basket { Basket, Hour }
 
@@ -110,4 +110,29 @@ test "a bar's tooltip doesn't keep its old figures after Back" {
     expect tab.texts(role(:tooltip)).all(it => current.has(it))
     wait(10s)
   }
+}
+
+fn open_on_phone(address: Str, width: Int = 390) -> BrowserTab {
+  tab = open_blank_tab()
+  tab.add_touch_screen()
+  tab.resize(width, 760)
+  tab.visit(address)
+  tab
+}
+
+test "a tap on a bar shows its figures until a tap elsewhere, and changes no pick" {
+  set_time_limit(120s)
+  tab = open_on_phone("/?picks=wine")
+  tab.tap(css("#hours .bar:nth-child(5)"))
+  wait(1m)
+  expect tab.texts(role(:tooltip)) == ["11 am to noon: 59 baskets, 5.1% of these and 6.1% overall"]
+  for _ in 0..2 {
+    tab.tap(css("#hours .bar:nth-child(6)"))
+    wait(1s)
+    expect tab.texts(role(:tooltip)) == ["noon to 1 pm: 70 baskets, 6.0% of these and 6.6% overall"]
+  }
+
+  tab.tap(role(:heading, "Hour"))
+  wait(1s)
+  expect tab.count(role(:tooltip)) == 0 and tab.address() == "/?picks=wine"
 }
