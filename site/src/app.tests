@@ -66,6 +66,7 @@ test "clicking and typing at random breaks nothing" {
 fn open_tooltip(tab: BrowserTab, kind: Str, how: Str) {
   match how {
     "pointer" => tab.hover(css(kind))
+    "finger" => tab.tap(css(kind))
     else => {
       tab.press_in(css(kind), "shift+tab")
       tab.press("tab")
@@ -79,7 +80,12 @@ fn open_tooltip(tab: BrowserTab, kind: Str, how: Str) {
 test "an open tooltip says just what its element does now, whatever changes and however it opened" {
   set_time_limit(240s)
   kind = each("#hours .bar:nth-child(5)", "#planet-garlic", ".flip")
-  how = each("keyboard", "pointer")
+  how = if kind.contains(".bar") {
+    each("keyboard", "pointer", "finger")
+  } else {
+    each("keyboard", "pointer")
+  }
+
   tab = open_tab("/?picks=wine")
   tab.click("New receipts")
   tab.type("Lift against", "All baskets")

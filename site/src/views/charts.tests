@@ -1,4 +1,4 @@
-import test_tabs { BrowserTab, css, open_blank_tab, open_tab, role, wait }
+import test_tabs { BoundingBox, BrowserTab, css, open_blank_tab, open_tab, role, wait }
 import ../by_hand { percent_in, receipts, receipts_with, share }
 import ../rules/basket { Basket, Hour }
 
@@ -135,4 +135,42 @@ test "a tap on a bar shows its figures until a tap elsewhere, and changes no pic
   tab.tap(role(:heading, "Hour"))
   wait(1s)
   expect tab.count(role(:tooltip)) == 0 and tab.address() == "/?picks=wine"
+}
+
+test "every bar gives a finger what it gives a pointer, wholly on the screen" {
+  set_time_limit(240s)
+  width = each(320, 390)
+  tab = open_on_phone("/?picks=wine", width: width)
+  var tapped = 0
+  for chart in ["#sizes", "#hours", "#stores"] {
+    for position in 1..=tab.count(css("{chart} .bar")) {
+      bar = css("{chart} .bar:nth-child({position})")
+      tab.tap(bar)
+      expect tab.texts(role(:tooltip)) == [tab.attribute(bar, "data-tip") else ""]
+      (tip, place) = (tab.bounding_box(role(:tooltip)), tab.bounding_box(bar))
+      expect 0.0 <= tip.x and tip.x + tip.width <= F64(width)
+      expect 0.0 <= tip.y and tip.y + tip.height <= 760.0
+      expect tip.overlaps(BoundingBox { ..place, y: place.y - 10.0, height: place.height + 20.0 })
+      tapped += 1
+    }
+  }
+
+  expect tapped == tab.count(css(".charts [data-tip]")) and tab.address() == "/?picks=wine"
+}
+
+test "a swipe that starts on a chart scrolls the page, and neither opens nor closes a tooltip" {
+  set_time_limit(120s)
+  tab = open_on_phone("/?picks=wine")
+  chart = each("#sizes", "#hours", "#stores")
+  tab.scroll_by(css("h1"), 0.0, tab.bounding_box(css(chart)).y - 400.0)
+  bar = css("{chart} .bar:nth-child(2)")
+  for open in 0..2 {
+    before = tab.bounding_box(bar).y
+    tab.finger_down(bar, 5.0, 5.0)
+    tab.finger_move(bar, 5.0, -95.0)
+    tab.finger_up()
+    wait(1s)
+    expect tab.bounding_box(bar).y < before - 50.0 and tab.count(role(:tooltip)) == open
+    tab.tap(css("{chart} .bar:first-child"))
+  }
 }
