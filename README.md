@@ -14,7 +14,7 @@ A dashboard for a grocer who's planning promotions. It invents 8,000 receipts fr
 
 Click a product or a category on the shelves to require it, again to exclude it, and again to let it go. You can also type its name. Up to six things can be picked at once.
 
-The best companions come first. On the round map they're pulled toward your picks, and the table at the foot has every product's figures. Between them are charts of basket size, hour and store, the exact overlaps among your picks, which can be clicked, and the receipts themselves. Point at a chart's bar, or tab to it, for its figures. A tooltip never outlasts the figures that it gives. Back undoes a click, and a copied address shows the same thing to someone else.
+The best companions come first. On the round map they're pulled toward your picks, and the table at the foot has every product's figures. Between them are charts of basket size, hour and store, the exact overlaps among your picks, which can be clicked, and the receipts themselves. Point at a bar of size, hour or store, tab to it or tap it, for its figures. After a tap they stay beside the bar, through any scrolling, until you tap elsewhere, press a key or point at a bar. A tooltip never outlasts the figures that it gives. Back undoes a click, and a copied address shows the same thing to someone else.
 
 In a high-contrast theme, the matching baskets' bars are solid and all baskets' are outlined. What's required has the theme's highlight, and what's excluded is struck out, with a dashed border on the shelves.
 
@@ -101,7 +101,7 @@ These are only tested too:
 
 site/src/rules has plain functions, with no vars or views, and their longer proofs are in site/src/rules/proofs. site/src/dashboard.stet has the state, and site/src/views has each part of the page with its styles and tests.
 
-The page uses Stet's look, data table, MultiSelect, dialog, toasts, tooltips and icons. Stet has no part for charts here, so those are drawn by hand. These parts might have fitted, and were left:
+The page uses Stet's look, data table, MultiSelect, dialog, toasts, tooltips and icons. Stet has no part for charts here, so those are drawn by hand. Its tooltips don't open for a finger, so a tapped bar's is drawn in widgets/floating, as they are. These parts might have fitted, and were left:
 
 - extra/tree_view selects one row, where the shelves need several picks, each required or excluded.
 - extra/zoomable takes over dragging, and the map always fits. On a phone its products are small, but each is also on the shelves.

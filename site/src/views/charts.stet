@@ -1,4 +1,5 @@
 // The charts of basket size, hour and store. Each has the matching baskets in front of them all.
+import widgets/floating { Placement }
 import ../dashboard
 import ../rules/basket { first_hour }
 import ../rules/catalog { Store }
@@ -10,6 +11,22 @@ data Bar { key name: Text, tick: Text, share: Text, tip: Text, length: F64, usua
 
 // What a bar is called in full, and under the chart.
 data Label { name: Text, tick: Text }
+
+// The page's tooltips don't open for a finger, so the charts draw one of their own. These are the
+// tips of the bar that a finger is on, and of the one that it tapped.
+var pressed: Text? = none
+var tapped: Text? = none
+
+// A swipe is canceled, and has no pointerup, so it changes nothing here.
+task follow_taps {
+  restart on dashboard.matching
+
+  (@pressed, @tapped) = (none, none)
+  loop {
+    await Window.wait_for(["pointerup", "keydown"])
+    @tapped = @pressed.take()
+  }
+}
 
 pub view Charts() {
   live these = Profile.of(dashboard.matching)
@@ -41,6 +58,16 @@ pub view Charts() {
       <span class="key fill"></span>"Share of these baskets"
       <span class="key usual"></span>"Share of all baskets"
     </p>
+    if @tapped is some(tip) {
+      <floating.Panel
+        key={tip}
+        id="tapped-tip"
+        anchor={:element(".bar.tapped")}
+        placement={Placement { align: :center }}
+      >
+        <div role="tooltip">{tip}</div>
+      </floating.Panel>
+    }
   </section>
 }
 
@@ -49,7 +76,7 @@ view Columns(bars: [Bar]) {
 
   <div class="upright">
     for at, bar in bars {
-      <div class="bar" role="img" tabindex="0" aria-label={bar.tip} data-tip={bar.tip}>
+      <BarWithTip tip={bar.tip}>
         <div class="track">
           <div class="usual" style.height="{bar.usual_length.round_to(1)}%"></div>
           <div class="fill" style.height="{bar.length.round_to(1)}%">
@@ -57,7 +84,7 @@ view Columns(bars: [Bar]) {
           </div>
         </div>
         <span class="tick">{bar.tick}</span>
-      </div>
+      </BarWithTip>
     }
   </div>
 }
@@ -65,15 +92,32 @@ view Columns(bars: [Bar]) {
 view Rows(bars: [Bar]) {
   <div class="sideways">
     for bar in bars {
-      <div class="bar" role="img" tabindex="0" aria-label={bar.tip} data-tip={bar.tip}>
+      <BarWithTip tip={bar.tip}>
         <span>{bar.tick}</span>
         <div class="track">
           <div class="usual" style.width="{bar.usual_length.round_to(1)}%"></div>
           <div class="fill" style.width="{bar.length.round_to(1)}%"></div>
         </div>
         <span class="share">{bar.share}</span>
-      </div>
+      </BarWithTip>
     }
+  </div>
+}
+
+// A mouse that comes to a bar opens its usual tooltip, in place of a tapped one.
+view BarWithTip(tip: Str, children: view()) {
+  <div
+    class="bar"
+    class.tapped={@tapped == tip}
+    role="img"
+    tabindex="0"
+    aria-label={tip}
+    data-tip={tip}
+    on.pointerdown={if event.touch or event.pen { @pressed = tip }}
+    on.pointercancel={@pressed = none}
+    on.pointerenter={if not event.touch { @tapped = none }}
+  >
+    children()
   </div>
 }
 

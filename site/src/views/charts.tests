@@ -141,7 +141,7 @@ test "every bar gives a finger what it gives a pointer, wholly on the screen" {
   set_time_limit(240s)
   width = each(320, 390)
   tab = open_on_phone("/?picks=wine", width: width)
-  var tapped = 0
+  var tried = 0
   for chart in ["#sizes", "#hours", "#stores"] {
     for position in 1..=tab.count(css("{chart} .bar")) {
       bar = css("{chart} .bar:nth-child({position})")
@@ -151,11 +151,11 @@ test "every bar gives a finger what it gives a pointer, wholly on the screen" {
       expect 0.0 <= tip.x and tip.x + tip.width <= F64(width)
       expect 0.0 <= tip.y and tip.y + tip.height <= 760.0
       expect tip.overlaps(BoundingBox { ..place, y: place.y - 10.0, height: place.height + 20.0 })
-      tapped += 1
+      tried += 1
     }
   }
 
-  expect tapped == tab.count(css(".charts [data-tip]")) and tab.address() == "/?picks=wine"
+  expect tried == tab.count(css(".charts [data-tip]")) and tab.address() == "/?picks=wine"
 }
 
 test "a swipe that starts on a chart scrolls the page, and neither opens nor closes a tooltip" {
@@ -173,4 +173,24 @@ test "a swipe that starts on a chart scrolls the page, and neither opens nor clo
     expect tab.bounding_box(bar).y < before - 50.0 and tab.count(role(:tooltip)) == open
     tab.tap(css("{chart} .bar:first-child"))
   }
+}
+
+test "a tapped tooltip fits at the foot of the screen, and gives way to a key or a mouse" {
+  set_time_limit(120s)
+  tab = open_tab("/?picks=wine")  // This device has a mouse too, as a phone doesn't.
+  tab.resize(390, 760)
+  (first, last) = (css("#stores .bar:first-child"), css("#stores .bar:last-child"))
+  place = tab.bounding_box(last)
+  tab.scroll_by(css("h1"), 0.0, place.y + place.height - 758.0)
+  tab.tap(last)
+  tip = tab.bounding_box(role(:tooltip))
+  expect tab.bounding_box(last).y > 730.0 and tip.y + tip.height <= 760.0
+  tab.press("shift+tab")
+  wait(1s)
+  expect tab.texts(role(:tooltip)) == ["Retail Park: 249 baskets, 21.4% of these and 22.3% overall"]
+
+  tab.tap(last)
+  tab.hover(first)
+  wait(1s)
+  expect tab.texts(role(:tooltip)) == ["High Street: 229 baskets, 19.7% of these and 27.6% overall"]
 }
