@@ -6,10 +6,6 @@ A dashboard for a grocer who's planning promotions. It invents 8,000 receipts fr
     stet prove --thorough             # proves the claims
     stet test --thorough --scripts    # runs the tests, some of them in Chromium
 
-## A question for the owner
-
-**Should "Run anyway" work on fewer than 10 baskets?** Its ticket lets any hold be overruled. But the plan has a rule that must always hold, which that ticket doesn't name: no promotion runs on a pair seen only a handful of times in its own stores and time. That rule is kept. So Candles + Champagne in Station alone, with 7 baskets, stays on hold at $0.00 even with its switch on.
-
 ## Using it
 
 Click a product or a category on the shelves to require it, again to exclude it, and again to let it go. You can also type its name. Up to six things can be picked at once.
@@ -33,7 +29,7 @@ With nothing picked, the table at the foot lists every recommended pair, from th
 - **A row's controls stay where they are** as its stores, time or discount change, at every width from 320 up. So each row keeps room for the switch, and for the note about 10 baskets, even when it shows neither.
 - **The cost.** A running promotion takes its discount off both prices in each of its baskets that holds both. Each amount is rounded to the nearest cent, halves up. A product on a receipt gets only the highest percentage that applies, and that promotion bears the cost, or the earlier one in a tie. **The reach** is the number of baskets that get any discount.
 - **The address** has the plan, as in `?plan=wine-pasta-25-evening-station-campus`, with a dot between promotions, and `-anyway` after the stores of one whose switch is on. One is skipped whole if any part of it makes no sense, if it repeats a pair, or if it would be the thirteenth.
-- **"Download plan"** saves a CSV with a line for each promotion. The discount is a plain percentage, such as 25, and the lift is blank for one that's on hold or running anyway.
+- **"Download plan"** saves a CSV with a line for each promotion. The discount is a plain percentage, such as 25, and the lift is blank for one that's on hold or running anyway. The page isn't made to be printed, since the plan downloads.
 
 ## Damaged links
 
@@ -78,14 +74,14 @@ These are proved, for any receipts, picks, plan and choice of "Lift against". Th
 | A product on a receipt gets exactly one discount if any running promotion applies to it, and otherwise none. That's the highest percentage, from the earlier promotion in a tie. | costs.stet |
 | A promotion's cost is the sum of the discounts that it gives, each rounded to the nearest cent. One that runs anyway is costed like any other, and one on hold costs nothing. | costs.stet |
 | The promotions' costs add up to the plan's, to the cent. The reach counts each basket that a running promotion applies to, once. Both include those that run anyway. | costs.stet |
-| A link never gives more picks or promotions than it has parts for them. If it gives as many, each is just what its part says, in order, so none is lost while the numbers agree. | link.stet |
+| If as many picks or promotions are read from a link's list as it has parts that aren't empty, each is just what its part says, in order. There are never more, so whenever one is lost, there are fewer. | link.stet |
 | Each basket is counted under its own size, hour and store, and each chart's counts add up to the number of baskets. The totals behind the average size and the average spend are right. | profile.stet |
 | No invented receipt is empty, so none is missing from the chart of sizes, which starts at 1. | invent.stet |
 
 Where the proofs stop:
 
 - **At the formulas.** The code is proved to follow the formulas for lift and chance in lift_rule.stet. That these are the right statistics is only tested: on small cases worked by hand, against a plain ranking, on the patterns planted in the receipts, and on baskets that are filled blindly. A recommended pair can still be a fluke.
-- **At the address.** Every change to the picks or the plan is written into the address and read back, and that's only tested. So is opening a link, and that its message accounts for all that isn't used.
+- **At the address.** Every change to the picks or the plan is written into the address and read back, and that's only tested. So is what each part of a link means, and the message about a damaged one: that it counts right, covers the settings and repeated parameters, and never comes for an address that the page made from a sound one.
 - **At the page.** It's only tested that the page uses the receipts, picks, "Lift against" and plan that you chose, that it costs each promotion by the status that it shows, and that it recommends just what the rules do. The tests change each setting, and read back each part of the page.
 - **At run-time errors.** It isn't proved that the page never stops with an error. A few things are checked as it runs, such as that a lift is never negative, and that an average has at least one basket.
 
@@ -95,7 +91,9 @@ These are only tested too:
 - A pair's extra baskets and extra sales, which reason a hold gives, and the CSV.
 - When a row shows its switch, that the switch stays set through other changes, and that it changes nothing outside the plan.
 - All that's drawn, including the tables' order and showing only the top five cards and 70 threads. Page tests compare the figures, the bars' lengths and the places on the map with plain counts.
-- That Tab reaches every tooltip, that the focus stays clear of the bar of picks, that the highlighted overlap bar stays in view, and that the plan works by keyboard and fits a phone. REVIEWS.md has two small bugs that these tests miss.
+- That Tab reaches every tooltip, that the focus stays clear of the bar of picks, that the highlighted overlap bar stays in view, and that the plan works by keyboard and fits a phone.
+- That a promotion's controls stay still, at 23 widths and in this browser's fonts. That a tap shows a bar's figures, and that no tooltip keeps old ones.
+- High contrast, by pictures of Chromium's emulation of it, light and dark. That's test/high_contrast.mjs, since a page test can't force colors.
 
 ## The code
 

@@ -1,5 +1,7 @@
 # Reviews
 
+The bugs below have since been fixed, and the questions settled. README.md says what holds today.
+
 ## 2027-01-08, after "Run a promotion anyway"
 
 I found two small bugs in the page's controls, and none in its counts, lifts, verdicts or costs.
