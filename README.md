@@ -74,7 +74,7 @@ These are proved, for any receipts, picks, plan and choice of "Lift against". Th
 | A product on a receipt gets exactly one discount if any running promotion applies to it, and otherwise none. That's the highest percentage, from the earlier promotion in a tie. | costs.stet |
 | A promotion's cost is the sum of the discounts that it gives, each rounded to the nearest cent. One that runs anyway is costed like any other, and one on hold costs nothing. | costs.stet |
 | The promotions' costs add up to the plan's, to the cent. The reach counts each basket that a running promotion applies to, once. Both include those that run anyway. | costs.stet |
-| If as many picks or promotions are read from a link's list as it has parts that aren't empty, each is just what its part says, in order. There are never more, so whenever one is lost, there are fewer. | link.stet |
+| Counting is enough to notice a skipped pick or promotion. Either each one that a link lists is read, unchanged and in order, or fewer are read than it lists. | link.stet |
 | Each basket is counted under its own size, hour and store, and each chart's counts add up to the number of baskets. The totals behind the average size and the average spend are right. | profile.stet |
 | No invented receipt is empty, so none is missing from the chart of sizes, which starts at 1. | invent.stet |
 
