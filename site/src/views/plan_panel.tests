@@ -1,32 +1,11 @@
-import test_tabs { BoundingBox, BrowserTab, css, open_tab, role }
+// Adding, changing, costing and removing promotions. "Run anyway" is in run_anyway.tests, and where
+// the controls are is in plan_layout.tests.
+import test_tabs { BrowserTab, css, open_tab, role }
 import ../by_hand
 import ../rules/catalog { Product }
+import ./plan_helpers { add, cents, everywhere, evidence, figures, names, store_box, stores_of }
 
 with test_tabs
-
-const everywhere = "high_street-station-campus-retail_park-harborside"
-
-fn names(tab: BrowserTab) -> List<Text> { tab.texts(css("#plan .name")) }
-
-fn add(tab: BrowserTab, pair: Str) { tab.click("Add to plan: {pair}") }
-
-// Each promotion's cost, and then the plan's cost and its reach.
-fn figures(tab: BrowserTab) -> List<Text> {
-  tab.texts(css("#plan .amount")) + tab.texts(css(".plan-cost")) + tab.texts(css(".reach"))
-}
-
-// What's said of the promotion at this position, counting from 1.
-fn evidence(tab: BrowserTab, position: Int) -> List<Text> {
-  tab.texts(css(".promotion:nth-child({position}) .evidence > span"))
-}
-
-fn store_box(position: Int, store: Store) -> Text {
-  css(".promotion:nth-child({position}) .stores label:nth-child({Int(store) + 1}) input")
-}
-
-fn stores_of(tab: BrowserTab, position: Int) -> List<Store> {
-  Store.all.filter(store => tab.is_checked(store_box(position, store)))
-}
 
 fn open_with_two_pairs() -> BrowserTab {
   tab = open_tab("/")
@@ -200,25 +179,6 @@ test "a double click on Remove doesn't also remove the promotion that takes its 
   expect names(tab) == ["Wine + Pasta"]
 }
 
-test "the plan and the buttons that add to it aren't cut off at any width" {
-  set_time_limit(120s)
-  (picks, panel) = each(("", "#pairs"), ("champagne", "#ranking"))
-  tab = open_tab("/?picks={picks}&plan=croissants-champagne-50-afternoon-{everywhere}")
-  for width in [320, 390, 700, 800, 920, 1100, 1160, 1220, 1280] {
-    tab.resize(width, 800)
-    expect not tab.overflows_horizontally(css("html"))
-      and not tab.overflows_horizontally(css("#plan"))
-    edge = tab.bounding_box(css("{panel} header"))
-    buttons = tab.bounding_boxes(css("{panel} .add-to-plan"))
-    expect (width, buttons.any(it => it.x + it.width > edge.x + edge.width + 1.0)) == (width, false)
-    expect not buttons.is_empty()
-  }
-}
-
-fn cents(amount: Str) -> Int {
-  amount.replace("$", "").replace(",", "").replace(".", "").to_int() else panic("it's an amount")
-}
-
 test "a full plan's costs add up to the cent, and a basket counts once in its reach" {
   set_time_limit(120s)
   others = [Product.cheese, :pasta, :olives, :baguette, :marinara, :garlic]
@@ -239,288 +199,4 @@ test "a full plan's costs add up to the cent, and a basket counts once in its re
   shown = figures(tab)
   expect shown[..12].sum(it => cents(it)) == cents(shown[12])
   expect shown[13] == "{reach.with_commas()} baskets"
-}
-
-const pasta_switch = "Run anyway: Wine + Pasta"
-
-fn add_pasta_in_harborside(tab: BrowserTab) {
-  add(tab, "Wine + Pasta")
-  for store in Store.all[..4] { tab.click(store_box(1, store)) }
-}
-
-test "a promotion on hold can be run anyway, at any discount, and Back undoes each step" {
-  set_time_limit(120s)
-  tab = open_tab("/")
-  add_pasta_in_harborside(tab)
-  expect evidence(tab, 1) == ["On hold", "Could be chance", "48 baskets"]
-  expect figures(tab) == ["$0.00", "$0.00", "0 baskets"] and not tab.is_checked(pasta_switch)
-  tab.click(pasta_switch)
-  expect evidence(tab, 1) == ["Running anyway", "Could be chance", "48 baskets"]
-  expect figures(tab) == ["$65.76", "$65.76", "48 baskets"]
-  tab.type("Discount on Wine + Pasta", "20% off")
-  expect figures(tab) == ["$131.52", "$131.52", "48 baskets"]
-  tab.back()
-  expect figures(tab) == ["$65.76", "$65.76", "48 baskets"] and tab.is_checked(pasta_switch)
-  tab.back()
-  expect evidence(tab, 1) == ["On hold", "Could be chance", "48 baskets"]
-  expect figures(tab) == ["$0.00", "$0.00", "0 baskets"] and not tab.is_checked(pasta_switch)
-}
-
-test "one that runs anyway outbids a running one, and is in the copied address and the CSV" {
-  set_time_limit(120s)
-  tab = open_tab("/")
-  add(tab, "Wine + Cheese")
-  expect evidence(tab, 1)[0] == "Running" and tab.count(role(:switch)) == 0
-  add(tab, "Wine + Pasta")
-  tab.type("Discount on Wine + Pasta", "25% off")
-  tab.type("Time for Wine + Pasta", "Morning")
-  tab.click(pasta_switch)
-  for it in [tab, open_tab(tab.address(), browser: "another")] {
-    expect evidence(it, 2) == ["Running anyway", "Could be chance", "35 baskets"]
-    expect figures(it) == ["$893.85", "$119.70", "$1,013.55", "542 baskets"]
-    expect it.count(role(:switch)) == 1 and it.is_checked(pasta_switch)
-  }
-
-  tab.click("Download plan")
-  expect tab.downloads()[0].text().lines()[2..] == [
-    `Wine,Pasta,"High Street, Station, Campus, Retail Park, Harborside",Morning,25,Running anyway,,35,119.70`,
-  ]
-}
-
-test "the earlier of two at 10% bears the wine once it runs anyway" {
-  set_time_limit(120s)
-  tab = open_tab("/")
-  add_pasta_in_harborside(tab)
-  add(tab, "Wine + Cheese")
-  expect figures(tab) == ["$0.00", "$908.25", "$908.25", "519 baskets"]
-  tab.click(pasta_switch)
-  expect figures(tab) == ["$65.76", "$885.45", "$951.21", "548 baskets"]
-  expect tab.has_text(css("#pairs"), "of 110")
-}
-
-test "a promotion that comes to qualify is Running, and shows its switch only while that's on" {
-  set_time_limit(120s)
-  tab = open_tab("/")
-  add_pasta_in_harborside(tab)
-  tab.click(pasta_switch)
-  tab.click(store_box(1, :station))
-  expect evidence(tab, 1) == ["Running", "1.6× lift", "187 baskets"]
-  expect figures(tab) == ["$256.19", "$256.19", "187 baskets"] and tab.is_checked(pasta_switch)
-  tab.click(store_box(1, :station))
-  expect evidence(tab, 1) == ["Running anyway", "Could be chance", "48 baskets"]
-  expect figures(tab) == ["$65.76", "$65.76", "48 baskets"]
-
-  tab.back()
-  tab.click(pasta_switch)
-  expect evidence(tab, 1) == ["Running", "1.6× lift", "187 baskets"]
-  expect figures(tab) == ["$256.19", "$256.19", "187 baskets"] and tab.count(role(:switch)) == 0
-}
-
-test "a promotion goes on running anyway through new receipts" {
-  set_time_limit(120s)
-  tab = open_tab("/?plan=milk-cake-10-all_day-{everywhere}")
-  tab.click("New receipts")
-  expect evidence(tab, 1) == ["On hold", "Could be chance", "62 baskets"]
-  tab.click("Run anyway: Milk + Cake")
-  expect figures(tab) == ["$106.64", "$106.64", "62 baskets"]
-  tab.click("New receipts")
-  expect evidence(tab, 1) == ["Running anyway", "Could be chance", "70 baskets"]
-  expect figures(tab) == ["$120.40", "$120.40", "70 baskets"]
-}
-
-test "an old link opens with the switch off, and its promotion keeps its reason when run anyway" {
-  tab = open_tab("/?plan=milk-oat_milk-10-all_day-high_street")
-  expect evidence(tab, 1) == ["On hold", "Less often than by chance", "11 baskets"]
-  expect not tab.is_checked("Run anyway: Milk + Oat milk") and tab.count(css("#plan .note")) == 0
-  tab.click("Run anyway: Milk + Oat milk")
-  expect evidence(tab, 1) == ["Running anyway", "Less often than by chance", "11 baskets"]
-  expect figures(tab) == ["$6.05", "$6.05", "11 baskets"]
-}
-
-test "a handful stays on hold with its switch on, says why, and runs once it has ten baskets" {
-  set_time_limit(120s)
-  tab = open_tab("/?plan=candles-champagne-10-all_day-station")
-  tab.click("Run anyway: Candles + Champagne")
-  expect evidence(tab, 1) == ["On hold", "Too few to tell", "7 baskets"]
-  expect figures(tab) == ["$0.00", "$0.00", "0 baskets"]
-  expect tab.has_text(css("#plan .note"), "Even with this on, it needs 10 baskets.")
-
-  tab.visit("/?plan=milk-oat_milk-10-afternoon-high_street-anyway")
-  expect evidence(tab, 1) == ["On hold", "Less often than by chance", "4 baskets"]
-  expect figures(tab) == ["$0.00", "$0.00", "0 baskets"] and tab.count(css("#plan .note")) == 1
-  tab.type("Time for Milk + Oat milk", "All day")
-  expect evidence(tab, 1) == ["Running anyway", "Less often than by chance", "11 baskets"]
-  expect tab.count(css("#plan .note")) == 0
-}
-
-test "picks, Lift against and other promotions leave a switch set" {
-  set_time_limit(120s)
-  tab = open_tab("/?plan=wine-pasta-10-all_day-harborside-anyway")
-  add(tab, "Wine + Cheese")
-  for control in ["Remove Wine + Cheese from the plan", "Dairy", "Dairy, required", "Clear picks"] {
-    tab.click(control)
-    expect figures(tab) == ["$65.76", "$65.76", "48 baskets"] and tab.is_checked(pasta_switch)
-  }
-
-  for comparison in ["All baskets", "Same size, store and time of day"] {
-    tab.type("Lift against", comparison)
-    expect figures(tab) == ["$65.76", "$65.76", "48 baskets"] and tab.is_checked(pasta_switch)
-  }
-}
-
-fn outside_the_plan(tab: BrowserTab) -> List<Text> {
-  tab.texts(css(".masthead, .pick-bar, .floor > :not(main), main > :not(#plan)"))
-}
-
-test "a switch changes nothing outside the plan" {
-  set_time_limit(120s)
-  tab = open_tab("/?picks={each("", "milk")}&plan=milk-oat_milk-10-all_day-high_street")
-  tab.click(role(:button, "Next page"))
-  before = outside_the_plan(tab)
-  tab.click("Run anyway: Milk + Oat milk")
-  expect evidence(tab, 1)[0] == "Running anyway"
-  expect before.size >= 6 and outside_the_plan(tab) == before
-}
-
-test "the keyboard reaches the switch after the stores, and stays in the row if the switch goes" {
-  set_time_limit(120s)
-  tab = open_tab("/?plan=wine-cheese-10-all_day-station.wine-pasta-10-all_day-harborside")
-  tab.resize(390, 700)
-  tab.press_in(store_box(2, :harborside), "tab")
-  tab.press("space")
-  expect tab.is_focused(pasta_switch) and evidence(tab, 2)[0] == "Running anyway"
-
-  tab.press_in(store_box(2, :station), "space")
-  tab.press_in(pasta_switch, "space")
-  expect tab.count(role(:switch)) == 0 and tab.is_focused(css(".promotion:nth-child(2)"))
-  tab.press("tab")
-  expect tab.is_focused("Remove Wine + Pasta from the plan")
-}
-
-test "on a phone, a switch stays under the finger when it's tapped, and nothing is cut off" {
-  set_time_limit(120s)
-  tab = open_tab("/?plan=wine-pasta-10-all_day-harborside.candles-champagne-10-all_day-station")
-  tab.resize(each(320, 360, 390), 700)
-  tab.focus(pasta_switch)
-  before = tab.bounding_box(pasta_switch)
-  tab.tap(pasta_switch)
-  expect evidence(tab, 1)[0] == "Running anyway" and tab.bounding_box(pasta_switch) == before
-  expect not tab.overflows_horizontally(css("html"))
-    and not tab.overflows_horizontally(css("#plan"))
-}
-
-test "a full plan's costs add up with those that run anyway, and leave out the handfuls" {
-  set_time_limit(120s)
-  others = Product.all[..12]
-  written = others.map(it => "wine-{it.name}-35-all_day-harborside-anyway")
-  tab = open_tab("/?plan={written.join(".")}")
-  own = by_hand.receipts().filter(it => it.store == :harborside)
-  run = others.filter(it => by_hand.together(:wine, it, own) >= 10)
-  states = tab.texts(css("#plan .state"))
-  expect Set.of(states).size == 3
-  expect states.map(it => it != "On hold") == others.map(it => run.has(it))
-
-  reach = own.count(it => it.products.has(:wine) and run.any(other => it.products.has(other)))
-  off_others = run.sum(it => by_hand.together(:wine, it, own) * ((it.price.units * 35 + 50) / 100))
-  shown = figures(tab)
-  expect shown[..12].sum(it => cents(it)) == cents(shown[12])
-  expect cents(shown[12]) == reach * 420 + off_others and shown[13] == "{reach} baskets"
-}
-
-fn open_at_plan(written: Str, width: Int) -> BrowserTab {
-  tab = open_tab("/?plan={written}")
-  tab.resize(width, 760)
-  tab.tap(css(".to-plan"))
-  tab
-}
-
-fn store_places(tab: BrowserTab) -> List<BoundingBox> {
-  Store.all.map(store => tab.bounding_box(store_box(1, store)))
-}
-
-test "the store boxes stay put as a hold lifts, so two taps move a promotion to another store" {
-  set_time_limit(120s)
-  tab = open_at_plan("wine-pasta-10-all_day-harborside", each(320, 390, 768, 1400))
-  before = store_places(tab)
-  tab.tap(store_box(1, :station))
-  expect evidence(tab, 1)[0] == "Running" and figures(tab) == ["$256.19", "$256.19", "187 baskets"]
-  expect store_places(tab) == before
-  tab.tap(store_box(1, :harborside))
-  expect stores_of(tab, 1) == [:station] and figures(tab) == ["$190.43", "$190.43", "139 baskets"]
-  expect store_places(tab) == before
-}
-
-test "the first of three promotions keeps its boxes still as its hold begins and lifts" {
-  set_time_limit(120s)
-  others = "wine-cheese-10-all_day-station.cake-candles-10-all_day-station"
-  tab = open_at_plan("wine-pasta-10-all_day-station-harborside.{others}", 390)
-  before = store_places(tab)
-  for (state, seen) in [("On hold", "48 baskets"), ("Running", "187 baskets")] {
-    tab.tap(store_box(1, :station))
-    expect evidence(tab, 1)[0] == state and evidence(tab, 1)[2] == seen
-    expect store_places(tab) == before
-  }
-}
-
-// These are on both sides of each width at which the page or a row is laid out differently.
-const widths: List<Int> = [
-  320, 342, 360, 390, 412, 470, 500, 520, 560, 620, 700, 768, 820, 896, 900, 1000, 1100, 1160, 1200,
-  1240, 1280, 1400, 1920,
-]
-
-const milk_switch = "[aria-label='Run anyway: Milk + Oat milk']"
-
-type Layout = List<(F64, F64)>
-
-// Where the plan's controls are from the top of the page, and then where the page ends. A page that
-// gets shorter moves everything, if it's scrolled to its foot.
-fn layout_at(tab: BrowserTab, width: Int) -> Layout {
-  tab.resize(width, 760)
-  expect not tab.overflows_horizontally(css("html, #plan, .evidence"))
-  body = tab.bounding_box(css("body"))
-  boxes = tab.bounding_boxes(css("#plan button, .terms select, .terms input, {milk_switch}"))
-  boxes.map(it => (it.x, it.y - body.y)) + [(body.x, body.height)]
-}
-
-fn check_unmoved(tab: BrowserTab, before: [Layout]) {
-  var moved_at = List<Int>()
-  for at, width in widths {
-    if layout_at(tab, width) != before[at] { moved_at.push(width) }
-  }
-
-  expect moved_at == []
-}
-
-fn tick_other_stores(tab: BrowserTab, position: Int) {
-  for store in Store.all.filter(it => it != :station) { tab.click(store_box(position, store)) }
-}
-
-test "no control in the plan moves at any width, whatever happens to a status, count or cost" {
-  set_time_limit(240s)
-  written: List<Text> = [
-    "champagne-chocolate-10-morning-station",
-    "milk-oat_milk-10-afternoon-high_street-anyway",
-    "wine-cheese-5-morning-station",
-    "wine-pasta-10-all_day-harborside",
-  ]
-  tab = open_tab("/?picks=milk.-dairy&plan={written.join(".")}")
-  expect tab.texts(css("#plan .state")) == List.filled(4, "On hold")
-  before = widths.map(width => layout_at(tab, width))
-
-  tab.type("Time for Milk + Oat milk", "All day")
-  expect evidence(tab, 2)[..2] == ["Running anyway", "Less often than by chance"]
-  check_unmoved(tab, before)
-  tab.click(store_box(4, :station))
-  expect evidence(tab, 4)[0] == "Running"
-  check_unmoved(tab, before)
-  tab.type("Time for Wine + Cheese", "All day")
-  tick_other_stores(tab, 3)
-  check_unmoved(tab, before)
-  tab.type("Discount on Wine + Cheese", "50% off")
-  expect figures(tab)[2] == "$4,541.25"
-  check_unmoved(tab, before)
-  tab.type("Time for Champagne + Chocolate", "All day")
-  tick_other_stores(tab, 1)
-  expect tab.count(css("#plan .note")) == 0
-  check_unmoved(tab, before)
 }
