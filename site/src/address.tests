@@ -2,6 +2,7 @@
 import random
 import test_tabs { BrowserTab, css, open_tab, role, wait }
 import ./rules/catalog { Product }
+import ./views/plan_helpers { figures, names }
 
 with test_tabs
 
@@ -9,12 +10,10 @@ const two_promotions = "wine-cheese-10-all_day-station.wine-pasta-10-all_day-har
 
 fn warnings(tab: BrowserTab) -> List<Text> { tab.texts(css(".toast[data-kind=warning] > span")) }
 
-fn totals(tab: BrowserTab) -> List<Text> { tab.texts(css(".plan-cost, .reach")) }
-
 test "a link that gains a bracket says that a promotion wasn't used, and goes on saying so" {
   tab = open_tab("/?plan={two_promotions})")
-  expect tab.texts(css("#plan .name")) == ["Wine + Cheese"]
-  expect totals(tab) == ["$199.50", "114 baskets"]
+  expect names(tab) == ["Wine + Cheese"]
+  expect figures(tab) == ["$199.50", "$199.50", "114 baskets"]
   expect warnings(tab) == ["In this link, 1 promotion wasn't used."]
   wait(1m)
   expect warnings(tab) == ["In this link, 1 promotion wasn't used."]
@@ -22,7 +21,8 @@ test "a link that gains a bracket says that a promotion wasn't used, and goes on
 
 test "a whole link gets no message, even with a final dot" {
   tab = open_tab("/?plan={two_promotions}{each("", ".")}")
-  expect totals(tab) == ["$265.26", "162 baskets"] and warnings(tab).is_empty()
+  expect figures(tab) == ["$199.50", "$65.76", "$265.26", "162 baskets"]
+    and warnings(tab).is_empty()
 }
 
 test "a link says which of its picks and settings weren't used" {

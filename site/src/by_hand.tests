@@ -2,21 +2,32 @@
 // counting.
 import ./rules/baseline { Comparison }
 import ./rules/basket { Basket }
-import ./rules/catalog { Category, Product }
+import ./rules/catalog { Category, Product, Usd }
 import ./rules/invent { invent_receipts }
 import ./rules/model { describe }
 import ./rules/picks { Pick }
 
 pub fn receipts(batch: Int = 1) -> List<Basket> { invent_receipts(batch, 8000) }
 
-pub fn receipts_with(wanted: [Product], without: [Product] = []) -> List<Basket> {
-  receipts().filter(receipt => {
+pub fn receipts_with(wanted: [Product], without: [Product] = [], batch: Int = 1) -> List<Basket> {
+  receipts(batch).filter(receipt => {
     wanted.all(it => receipt.products.has(it)) and not without.any(it => receipt.products.has(it))
   })
 }
 
-pub fn named(label: Str) -> Product {
+fn named(label: Str) -> Product {
   Product.all.first_where(it => it.label == label) else panic("no such product")
+}
+
+// The two products in a name such as "Wine + Cheese".
+pub fn products_in(pair: Str) -> (Product, Product) {
+  (first, some(second)) = pair.cut_text(" + ") else panic("that isn't a pair")
+  (named(first), named(second))
+}
+
+// The cents in an amount such as "$1,162.80" or "$4,430".
+pub fn cents_in(amount: Str) -> Int {
+  (Usd.read(amount.replace("$", "").replace(",", "")) else panic("that isn't an amount")).units
 }
 
 pub fn has_any(receipt: Basket, category: Category) -> Bool {
@@ -54,11 +65,15 @@ pub fn together(one: Product, other: Product, all: [Basket]) -> Int {
   all.count(it => it.products.has(one) and it.products.has(other))
 }
 
-// This and lift_text go by the settings that the page starts with.
+// These three go by the settings that the page starts with.
 pub fn expected_with(picked: Product, other: Product) -> F64 {
   expected_among(picked, other, receipts(), :size)
 }
 
+pub fn lift_with(picked: Product, other: Product) -> F64 {
+  lift_among(picked, other, receipts(), :size)
+}
+
 pub fn lift_text(picked: Product, other: Product) -> Text {
-  "{lift_among(picked, other, receipts(), :size).to_fixed(1)}×"
+  "{lift_with(picked, other).to_fixed(1)}×"
 }

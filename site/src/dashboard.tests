@@ -1,7 +1,7 @@
 // The rules are proved for whatever they're given. These test that every part of the page gives
 // them the receipts and the comparison that the grocer has chosen.
 import test_tabs { BrowserTab, css, open_tab, role }
-import ./by_hand { expected_among, has_any, lift_among, named, share, together }
+import ./by_hand { expected_among, has_any, lift_among, products_in, share, together }
 import ./rules/basket { Basket }
 import ./rules/companions { Verdict }
 import ./views/wording { times }
@@ -13,8 +13,7 @@ fn check_pairs(tab: BrowserTab, all: [Basket], against: Comparison) {
   names = tab.texts(css(".find .name"))
   expect names.size == 5
   for at, name in names {
-    (first, second) = name.cut_text(" + ")
-    (one, other) = (named(first), named(second else ""))
+    (one, other) = products_in(name)
     lift = lift_among(one, other, all, against)
     expect tab.texts(css(".find .lift"))[at] == "{lift.to_fixed(1)}×"
     expect tab.texts(css(".find .detail"))[at] == "Together in {together(one, other, all)} baskets"

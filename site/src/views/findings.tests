@@ -1,5 +1,5 @@
 import test_tabs { css, open_tab }
-import ../by_hand { expected_with, lift_text, named, receipts_with, share }
+import ../by_hand { expected_with, lift_text, products_in, receipts_with, share }
 import ../rules/catalog { Product }
 
 with test_tabs
@@ -17,15 +17,14 @@ test "the first screen has five pairs with their counts and lifts, and a click p
     "Buns + Charcoal",
   ]
   for at, name in names {
-    (first, second) = name.cut_text(" + ")
-    (one, other) = (named(first), named(second else ""))
+    (one, other) = products_in(name)
     expect tab.texts(css(".find .lift"))[at] == lift_text(one, other)
     expect tab.texts(css(".find .detail"))[at]
       == "Together in {receipts_with([one, other]).size} baskets"
   }
 
   tab.click(css(".find:first-child"))
-  expect tab.texts(css(".pick")) == names[0].split_text(" + ").list().map(name => "with {name}")
+  expect tab.texts(css(".pick")) == ["with Candles", "with Champagne"]
 }
 
 test "diapers sell with wipes, beer and coffee, and a click adds one" {

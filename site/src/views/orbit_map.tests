@@ -1,5 +1,5 @@
 import test_tabs { BrowserTab, css, open_tab }
-import ../by_hand { expected_with, lift_text, percent_in, receipts_with }
+import ../by_hand { lift_text, lift_with, percent_in, receipts_with }
 
 with test_tabs
 
@@ -13,7 +13,7 @@ test "a thread runs between its pair, as thick as their lift, and a rare pair ha
   (pasta, marinara) = (place_of(tab, :pasta), place_of(tab, :marinara))
   path = tab.attribute(css("#thread-pasta-marinara"), "d") else ""
   expect path.starts_with("M {pasta.0} {pasta.1} ") and path.ends_with(" {marinara.0} {marinara.1}")
-  lift = F64(receipts_with([:pasta, :marinara]).size) / expected_with(:pasta, :marinara)
+  lift = lift_with(:pasta, :marinara)
   expect tab.attribute(css("#thread-pasta-marinara"), "stroke-width")
     == "{(lift / 10.0).round_to(2)}"
   expect tab.count(css(".thread[id*=oysters]")) == 0
@@ -29,7 +29,7 @@ test "a strong pair has its thread, even if only one of its products recommends 
 }
 
 test "a click pulls companions in, to the rings that their lifts lie between" {
-  lift = F64(receipts_with([:pasta, :marinara]).size) / expected_with(:pasta, :marinara)
+  lift = lift_with(:pasta, :marinara)
   tab = open_tab("/")
   tab.click("See what sells with Pasta")
   expect tab.texts(css(".hub span")) == ["🍝"] and tab.count(css(".planet")) == 47

@@ -1,5 +1,5 @@
 import test_tabs { BrowserTab, css, open_tab, role }
-import ../by_hand { expected_among, named, receipts, together }
+import ../by_hand { cents_in, expected_among, products_in, receipts, together }
 import ../rules/pairs { recommended_pairs }
 
 with test_tabs
@@ -35,7 +35,7 @@ test "its pages have every recommended pair once, from the highest extra sales d
 
   expect shown.map(row => copy row[0]).sorted()
     == recommended_pairs(receipts(), :size).map(it => pair_name(it.first, it.second)).sorted()
-  sales = shown.filter_map(row => row[4].replace("$", "").replace(",", "").to_int())
+  sales = shown.map(row => cents_in(row[4]))
   expect sales.size == 110 and sales == sales.sorted().reversed()
 }
 
@@ -48,8 +48,7 @@ test "the figures follow New receipts and Lift against, from the first page agai
   tab.type("Lift against", "Same size, store and time of day")
   expect tab.has_text(css("#pairs"), "1–10 of") and rows(tab).size == 10
   for row in rows(tab) {
-    (first, second) = row[0].cut_text(" + ")
-    (one, other) = (named(first), named(second else ""))
+    (one, other) = products_in(row[0])
     (seen, expected) = (together(one, other, all), expected_among(one, other, all, :setting))
     sales = (F64(seen) - expected) * F64(one.price.units + other.price.units) / 100.0
     expect row[1..] == [

@@ -1,4 +1,5 @@
 import test_tabs { css, open_tab }
+import ./plan_helpers { names }
 
 with test_tabs
 
@@ -12,7 +13,7 @@ test "a pair in the plan is shown as such from its other product, and can't be a
     expect tab.texts(button) == ["In plan"]
     tab.focus(button)
     tab.press("enter")
-    expect tab.texts(css("#plan .name")) == ["Wine + Cheese"] and tab.address() == address
+    expect names(tab) == ["Wine + Cheese"] and tab.address() == address
   }
 }
 
@@ -23,7 +24,7 @@ test "every recommended companion can be added, even one with no card, and the p
   expect tab.count(css("#ranking tr:has(.recommended) .add-to-plan")) == 8
   tab.click("Add to plan: Wine + Lemons")
   tab.click(css("#findings .companion:first-child .add-to-plan"))
-  expect tab.texts(css("#plan .name")) == ["Wine + Lemons", "Wine + Olives"]
+  expect names(tab) == ["Wine + Lemons", "Wine + Olives"]
   expect tab.texts(css(".pick")) == ["with Wine"]
 }
 

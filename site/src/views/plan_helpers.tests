@@ -27,7 +27,3 @@ pub fn evidence(tab: BrowserTab, position: Int) -> List<Text> {
 pub fn figures(tab: BrowserTab) -> List<Text> {
   tab.texts(css("#plan .amount")) + tab.texts(css(".plan-cost")) + tab.texts(css(".reach"))
 }
-
-pub fn cents(amount: Str) -> Int {
-  amount.replace("$", "").replace(",", "").replace(".", "").to_int() else panic("it's an amount")
-}

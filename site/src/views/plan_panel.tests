@@ -1,9 +1,9 @@
 // Adding, changing, costing and removing promotions. "Run anyway" is in run_anyway.tests, and where
 // the controls are is in plan_layout.tests.
 import test_tabs { BrowserTab, css, open_tab, role }
-import ../by_hand
+import ../by_hand { cents_in }
 import ../rules/catalog { Product }
-import ./plan_helpers { add, cents, everywhere, evidence, figures, names, store_box, stores_of }
+import ./plan_helpers { add, everywhere, evidence, figures, names, store_box, stores_of }
 
 with test_tabs
 
@@ -197,6 +197,6 @@ test "a full plan's costs add up to the cent, and a basket counts once in its re
   reach = by_hand.receipts()
     .count(it => pairs.any(((one, other)) => it.products.has(one) and it.products.has(other)))
   shown = figures(tab)
-  expect shown[..12].sum(it => cents(it)) == cents(shown[12])
+  expect shown[..12].sum(it => cents_in(it)) == cents_in(shown[12])
   expect shown[13] == "{reach.with_commas()} baskets"
 }

@@ -1,8 +1,8 @@
 // The switch that overrules a promotion's hold.
 import test_tabs { BrowserTab, css, open_tab, role }
-import ../by_hand
+import ../by_hand { cents_in }
 import ../rules/catalog { Product, Store }
-import ./plan_helpers { add, cents, everywhere, evidence, figures, pasta_switch, store_box }
+import ./plan_helpers { add, everywhere, evidence, figures, pasta_switch, store_box }
 
 with test_tabs
 
@@ -174,6 +174,6 @@ test "a full plan's costs add up with those that run anyway, and leave out the h
   reach = own.count(it => it.products.has(:wine) and run.any(other => it.products.has(other)))
   off_others = run.sum(it => by_hand.together(:wine, it, own) * ((it.price.units * 35 + 50) / 100))
   shown = figures(tab)
-  expect shown[..12].sum(it => cents(it)) == cents(shown[12])
-  expect cents(shown[12]) == reach * 420 + off_others and shown[13] == "{reach} baskets"
+  expect shown[..12].sum(it => cents_in(it)) == cents_in(shown[12])
+  expect cents_in(shown[12]) == reach * 420 + off_others and shown[13] == "{reach} baskets"
 }

@@ -1,27 +1,24 @@
 import test_tabs { css, open_tab, role }
-import ../rules/invent { invent_receipts }
+import ../by_hand { receipts_with }
 
 with test_tabs
 
-fn pasta_in(batch: Int) -> List<Text> {
-  [invent_receipts(batch, 8000).count(it => it.products.has(:pasta)).with_commas()]
-}
-
 test "new receipts keep the picks and the comparison, last through a reload, and go with Back" {
+  in_new_receipts = receipts_with([:pasta], batch: 2).size.with_commas()
   tab = open_tab("/?picks=pasta&compare=setting")
   tab.click("New receipts")
-  expect tab.texts(css(".matching strong")) == pasta_in(2)
+  expect tab.texts(css(".matching strong")) == [in_new_receipts]
   tab.reload()
-  expect tab.texts(css(".matching strong")) == pasta_in(2)
+  expect tab.texts(css(".matching strong")) == [in_new_receipts]
   expect tab.value("Lift against") == "setting"
   expect tab.texts(css(".find .name"))[0] == "Marinara"
   tab.back()
-  expect tab.texts(css(".matching strong")) == pasta_in(1)
+  expect tab.texts(css(".matching strong")) == [receipts_with([:pasta]).size.with_commas()]
 }
 
 test "an address that's been mangled falls back to the defaults" {
   tab = open_tab("/?picks=pasta.caviar&compare=moon&batch=9223372036854775807")
-  expect tab.texts(css(".matching strong")) == pasta_in(1)
+  expect tab.texts(css(".matching strong")) == [receipts_with([:pasta]).size.with_commas()]
   expect tab.value("Lift against") == "size"
 }
 
