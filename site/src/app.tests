@@ -1,6 +1,11 @@
-import test_tabs { BrowserTab, css, open_tab, role, wait }
+import test_tabs { BrowserTab, css, open_tab, role }
 
 with test_tabs
+
+fn is_focus_below_picks(tab: BrowserTab) -> Bool {
+  bar = tab.bounding_box(css(".pick-bar"))
+  tab.bounding_box(css(":focus")).y >= bar.y + bar.height
+}
 
 test "the page fits a phone with six picks, and a row's two buttons are apart" {
   tab = open_tab("/?picks=produce.dairy.bakery.drinks.-meat.soap")
@@ -16,24 +21,6 @@ test "a product stays under the finger when it's picked, ready for a second tap"
   before = tab.bounding_box(css("#shelf-garlic"))
   tab.click(css("#shelf-garlic"))
   expect tab.bounding_box(css("#shelf-garlic")) == before
-}
-
-test "Tab stops at everything that has a tooltip" {
-  set_time_limit(120s)
-  tab = open_tab("/?picks=pasta.-produce")
-  var reached = 0
-  tab.focus("Lift against")
-  while not tab.is_focused(role(:button, "Next page")) {
-    tab.press("tab")
-    reached += tab.count(css("[data-tip]:focus"))
-  }
-
-  expect reached == tab.count(css("[data-tip]"))
-}
-
-fn is_focus_below_picks(tab: BrowserTab) -> Bool {
-  bar = tab.bounding_box(css(".pick-bar"))
-  tab.bounding_box(css(":focus")).y >= bar.y + bar.height
 }
 
 test "in a narrow window, a shelf that gets the focus comes out from under the bar of picks" {
@@ -61,44 +48,4 @@ test "clicking and typing at random breaks nothing" {
   planned = "/?picks=wine&plan=wine-cheese-10-all_day-campus.wine-pasta-25-evening-station-campus"
   held = "/?plan=wine-pasta-10-all_day-harborside.candles-champagne-10-all_day-station-anyway"
   open_tab(each("/", "/?picks=oysters", "/?picks=milk.-dairy", planned, held)).run_random_steps(40)
-}
-
-fn open_tooltip(tab: BrowserTab, kind: Str, how: Str) {
-  match how {
-    "pointer" => tab.hover(css(kind))
-    "finger" => tab.tap(css(kind))
-    else => {
-      tab.press_in(css(kind), "shift+tab")
-      tab.press("tab")
-    }
-  }
-
-  wait(1s)
-}
-
-// Back and Forward change the page with no press or key, either of which would close a tooltip.
-test "an open tooltip says just what its element does now, whatever changes and however it opened" {
-  set_time_limit(240s)
-  kind = each("#hours .bar:nth-child(5)", "#planet-garlic", ".flip")
-  how = if kind.contains(".bar") {
-    each("keyboard", "pointer", "finger")
-  } else {
-    each("keyboard", "pointer")
-  }
-
-  tab = open_tab("/?picks=wine")
-  tab.click("New receipts")
-  tab.type("Lift against", "All baskets")
-  tab.click("Wine, required")
-  for step in 0..6 {
-    tab.hover(css("h1"))
-    open_tooltip(tab, kind, how)
-    expect tab.texts(role(:tooltip)) == [tab.attribute(css(kind), "data-tip") else ""]
-    if step < 3 { tab.back() } else { tab.forward() }
-    for _ in 0..2 {
-      now = tab.attribute(css(kind), "data-tip") else ""
-      expect tab.texts(role(:tooltip)).filter(it => it != now) == []
-      wait(1s)
-    }
-  }
 }

@@ -1,8 +1,7 @@
-// What the page says of a link that it can't use in full.
 import random
 import test_tabs { BrowserTab, css, open_tab, role, wait }
-import ./rules/catalog { Product }
-import ./views/plan_helpers { figures, names }
+import ../rules/catalog { Product }
+import ./plan_helpers { figures, names }
 
 with test_tabs
 
@@ -160,7 +159,7 @@ test "no link loses a promotion, pick or setting without saying so" {
   }))
 }
 
-test "nor does one that's over both limits, or that gives each parameter twice" {
+test "nothing is lost unsaid from a link that's over both limits, or gives each parameter twice" {
   set_time_limit(120s)
   products = Product.all[..14]
   link = [
