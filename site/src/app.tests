@@ -32,8 +32,9 @@ test "in a narrow window, a shelf that gets the focus comes out from under the b
   expect is_focus_below_picks(tab)
 }
 
+// This measures every stop at three widths, which takes some minutes.
 test "tabbing back up the whole page never leaves the focus under the bar of picks" {
-  set_time_limit(240s)
+  set_time_limit(10m)
   tab = open_tab("/?picks=pasta.-produce.-drinks.-snacks")
   tab.resize(each(390, 800, 1280), 500)
   tab.focus(role(:button, "Next page"))

@@ -78,8 +78,8 @@ fn Trip.basket(self) -> Basket {
   basket_of(stock.filter(it => not lacking.has(it)), store, [11, 12, 16, 17][@hour])
 }
 
-// A slow, plain till, written from the ticket. The best promotions go first, and each marks the
-// lines that are left.
+// A slow, plain till, written from README.md's rules on cost. The best promotions go first, and
+// each marks the lines that are left.
 fn ring_up(judged: [Judged], baskets: [Basket]) -> Costs {
   var cents = List.filled(judged.size, 0), reach = 0
   order = List.filled_by(judged.size, at => at).sorted_by(at => -judged[at].promotion.percent)

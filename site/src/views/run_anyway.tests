@@ -95,7 +95,7 @@ test "a promotion goes on running anyway through new receipts" {
   expect figures(tab) == ["$120.40", "$120.40", "70 baskets"]
 }
 
-test "an old link opens with the switch off, and its promotion keeps its reason when run anyway" {
+test "a link without “-anyway” has the switch off, and turning it on keeps the hold's reason" {
   tab = open_tab("/?plan=milk-oat_milk-10-all_day-high_street")
   expect evidence(tab, 1) == ["On hold", "Less often than by chance", "11 baskets"]
   expect not tab.is_checked("Run anyway: Milk + Oat milk") and tab.count(css("#plan .note")) == 0
