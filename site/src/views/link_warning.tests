@@ -40,6 +40,23 @@ test "a parameter that isn't ours gets no message" {
   expect tab.texts(css(".matching strong")) == ["1,162"] and warnings(tab).is_empty()
 }
 
+test "a setting that's repeated gets a message only if it differs, and a pick always does" {
+  (query, baskets, said) = each(
+    ("picks=wine&batch=2&batch=2", "1,219", ""),
+    ("picks=wine&batch=2&batch=3", "1,219", "In this link, the receipts couldn't be read."),
+    ("picks=wine.wine.-wine", "6,838", "In this link, 2 picks weren't used."),
+  )
+  tab = open_tab("/?{query}")
+  expect tab.texts(css(".matching strong")) == [baskets] and warnings(tab).join(" ") == said
+}
+
+test "the receipts after the last batch are batch 0, which gets no message" {
+  tab = open_tab("/?picks=wine&batch=4294967295")
+  tab.click("New receipts")
+  expect tab.address() == "/?batch=0&picks=wine"
+  expect tab.texts(css(".matching strong")) == ["1,211"] and warnings(tab).is_empty()
+}
+
 test "the message is in view on opening, and a screen reader gets it" {
   set_time_limit(120s)
   tab = open_tab("/?plan={two_promotions})&picks=chees&batch=x&compare=x#plan")

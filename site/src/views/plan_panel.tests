@@ -130,6 +130,35 @@ test "a promotion that could be chance in the morning is on hold, and keeps its 
   expect tab.value("Discount on Wine + Pasta") == "25" and stores_of(tab, 2) == Store.all
 }
 
+test "each time of day has its own evidence and cost, and their baskets add up to all day's" {
+  set_time_limit(120s)
+  tab = open_tab("/")
+  add(tab, "Wine + Cheese")
+  tab.type("Time for Wine + Cheese", "Morning")
+  expect evidence(tab, 1) == ["On hold", "Could be chance", "60 baskets"]
+  expect figures(tab) == ["$0.00", "$0.00", "0 baskets"]
+  tab.type("Time for Wine + Cheese", "Afternoon")
+  expect evidence(tab, 1) == ["Running", "1.5× lift", "175 baskets"]
+  expect figures(tab) == ["$306.25", "$306.25", "175 baskets"]
+  tab.type("Time for Wine + Cheese", "Evening")
+  expect evidence(tab, 1) == ["Running", "2.2× lift", "284 baskets"]
+  expect figures(tab) == ["$497.00", "$497.00", "284 baskets"]
+  tab.type("Time for Wine + Cheese", "All day")
+  expect evidence(tab, 1)[2] == "{60 + 175 + 284} baskets"
+}
+
+test "a pair that could be chance one way round, and is less often the other, could be chance" {
+  set_time_limit(120s)
+  tab = open_tab("/?picks=cheese")
+  expect (tab.attribute(css("#planet-coffee"), "aria-label") else "").ends_with("Less often.")
+  tab.visit("/?picks=coffee")
+  expect (tab.attribute(css("#planet-cheese"), "aria-label") else "").ends_with("Could be chance.")
+  for pair in ["cheese-coffee", "coffee-cheese"] {
+    tab.visit("/?plan={pair}-10-all_day-{everywhere}")
+    expect evidence(tab, 1) == ["On hold", "Could be chance", "252 baskets"]
+  }
+}
+
 test "a promotion with too few baskets is on hold, and its last store can't be taken away" {
   tab = open_tab("/?plan=candles-champagne-10-all_day-station")
   expect evidence(tab, 1) == ["On hold", "Too few to tell", "7 baskets"]

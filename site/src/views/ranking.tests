@@ -1,7 +1,13 @@
-import test_tabs { css, open_tab, role }
+import test_tabs { BrowserTab, css, open_tab, role }
 import ../by_hand { expected_with, lift_text, receipts_with, share }
 
 with test_tabs
+
+// The first three rows' products, each with its number of these baskets.
+fn top_counts(tab: BrowserTab) -> List<Text> {
+  (products, seen) = (tab.texts(css("#ranking .product")), tab.texts(css("#ranking .seen")))
+  List.filled_by(3, at => "{products[at]} {seen[at].cut(' ').0}")
+}
 
 test "the top row for pasta has marinara's figures" {
   (pasta, both) = (receipts_with([:pasta]).size, receipts_with([:pasta, :marinara]).size)
@@ -43,6 +49,19 @@ test "a row's buttons add picks, and a new ranking starts at its first page" {
   expect not tab.is_visible("🥫 Marinara")
   tab.click("Remove: Wine")
   expect tab.is_visible("🥫 Marinara")
+}
+
+test "a new ranking keeps the order that was chosen, from its first page" {
+  set_time_limit(120s)
+  tab = open_tab("/?picks=pasta")
+  tab.click(role(:button, "In these baskets"))
+  expect top_counts(tab)[0] == "🦪 Oysters 0"
+  tab.click(role(:button, "In these baskets"))
+  expect top_counts(tab) == ["🥫 Marinara 572", "🧀 Cheese 472", "🧄 Garlic 404"]
+  tab.click(role(:button, "Next page"))
+  expect tab.is_visible("11–20 of 47")
+  tab.click("Wine")
+  expect top_counts(tab) == ["🥫 Marinara 213", "🧀 Cheese 160", "🧄 Garlic 151"]
 }
 
 test "a double click on a row's button doesn't also pick the row that takes its place" {

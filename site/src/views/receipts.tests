@@ -36,3 +36,13 @@ test "narrowing while on the last receipt goes back to the first" {
   expect tab.is_visible("1 of {both.size}")
   check_receipt(tab, both[0])
 }
+
+test "a lone basket has its receipt, with none to leaf to and nothing to recommend" {
+  tab = open_tab("/?picks=oysters.garlic")
+  expect tab.has_text(css("#findings"), "Nothing to recommend from 1 basket.")
+  expect tab.is_visible("1 of 1") and tab.texts(css(".receipt h3"))[0].lower_ascii() == "harborside"
+  expect tab.texts(css(".receipt .time, .receipt .total b")) == ["17:49", "$52.77"]
+  for button in ["Previous receipt", "Next receipt", "Download plan"] {
+    expect tab.is_disabled(button)
+  }
+}

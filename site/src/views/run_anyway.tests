@@ -120,6 +120,12 @@ test "a handful stays on hold with its switch on, says why, and runs once it has
   expect tab.count(css("#plan .note")) == 0
 }
 
+test "exactly ten baskets are enough to run anyway, and get no note" {
+  tab = open_tab("/?plan=wine-bread-10-morning-campus-anyway")
+  expect evidence(tab, 1) == ["Running anyway", "Could be chance", "10 baskets"]
+  expect figures(tab) == ["$14.80", "$14.80", "10 baskets"] and tab.count(css("#plan .note")) == 0
+}
+
 test "picks, Lift against and other promotions leave a switch set" {
   set_time_limit(120s)
   tab = open_tab("/?plan=wine-pasta-10-all_day-harborside-anyway")

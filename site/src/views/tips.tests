@@ -117,6 +117,24 @@ test "a tap on a bar shows its figures until a tap elsewhere, and changes no pic
   expect tab.count(role(:tooltip)) == 0 and tab.address() == "/?picks=wine"
 }
 
+test "a bar that has none of these baskets can be tapped too" {
+  set_time_limit(120s)
+  tab = open_on_phone("/?picks=oysters.champagne")
+  tab.tap(css("#sizes .bar:first-child"))
+  expect tab.texts(role(:tooltip)) == ["1 product: 0 baskets, 0% of these and 4.5% overall"]
+}
+
+test "a tapped tooltip stays through a change of address that leaves the baskets as they were" {
+  set_time_limit(120s)
+  tab = open_on_phone("/?picks=wine")
+  tab.tap("Add to plan: Wine + Lemons")
+  tab.tap(css("#hours .bar:nth-child(5)"))
+  tab.back()
+  wait(1s)
+  expect tab.address() == "/?picks=wine"
+  expect tab.texts(role(:tooltip)) == ["11 am to noon: 59 baskets, 5.1% of these and 6.1% overall"]
+}
+
 test "every bar gives a finger what it gives a pointer, wholly on the screen" {
   set_time_limit(240s)
   width = each(320, 390)
