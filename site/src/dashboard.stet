@@ -7,18 +7,21 @@ import ./rules/companions { Companion, rank_companions }
 import ./rules/costs { Costs }
 import ./rules/evidence { judge_promotion }
 import ./rules/invent { invent_receipts }
-import ./rules/link { Unused, query_of, read_batch, read_picks, read_plan, write_picks, write_plan }
+import ./rules/link { Link, Parameter, write_picks, write_plan }
 import ./rules/pairs { recommended_pairs }
 import ./rules/picks { Pick, Picks, max_picks }
 import ./rules/plan { Plan, Promotion, max_promotions }
 
 pub const receipt_count = 8000
 
-live batch = read_batch(router.query("batch") else "") else 1
-pub live picked = read_picks(router.query("picks") else "")
-pub live comparison = Comparison.from_name(router.query("compare") else "") else :size
-pub live planned = read_plan(router.query("plan") else "")
-pub live unused = Unused.of(query_of(router.url), @planned, @picked, @batch, @comparison)
+live current = Link.read(router.url)
+
+// Each part is a value of its own, so that a change to one doesn't redo what follows from another.
+live batch = @current.batch
+pub live picked = @current.picked
+pub live comparison = @current.comparison
+pub live planned = @current.planned
+pub live unused = @current.unused
 
 pub live receipts = invent_receipts(@batch, receipt_count)
 pub live matching = @picked.narrow(@receipts)
@@ -34,18 +37,18 @@ pub fn companion(product: Product) -> Companion? {
 
 pub fn is_recommended(product: Product) -> Bool { companion(product)?.is_recommended() else false }
 
-pub fn next_batch() {
-  router.step(router.with_current_query("?batch={@batch +% 1}"))
+// Rewrites just this part of the address, as a step that Back undoes.
+fn write(parameter: Parameter, value: Str) {
+  router.step(router.with_current_query(parameter.set_to(value)))
 }
 
-pub fn compare_with(chosen: Comparison) {
-  router.step(router.with_current_query("?compare={chosen.name}"))
-}
+// A link can name the last batch there is, and the one after that is batch 0.
+pub fn next_batch() { write(:batch, "{@batch +% 1}") }
+
+pub fn compare_with(chosen: Comparison) { write(:compare, chosen.name) }
 
 pub fn show(wanted: Picks) {
-  if wanted != @picked {
-    router.step(router.with_current_query("?picks={write_picks(wanted)}"))
-  }
+  if wanted != @picked { write(:picks, write_picks(wanted)) }
 }
 
 pub fn choose(wanted: [Pick]) {
@@ -78,9 +81,7 @@ pub fn cycle(topic: Topic) {
 }
 
 fn show_plan(wanted: Plan) {
-  if wanted != @planned {
-    router.step(router.with_current_query("?plan={write_plan(wanted)}"))
-  }
+  if wanted != @planned { write(:plan, write_plan(wanted)) }
 }
 
 pub fn add_promotion(first: Product, second: Product) {

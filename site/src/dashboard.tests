@@ -125,7 +125,7 @@ test "the cards, shelves, map, receipts and table recommend just what the rankin
     ("-bananas", Verdict.slight),
     ("milk", Verdict.less_often),
   )
-  (all, picks) = (by_hand.receipts(), read_picks(link))
+  (all, picks) = (by_hand.receipts(), Link.read("/?picks={link}").picked)
   ranking = rank_companions(all, picks, :setting)
   expect ranking.any(it => it.verdict == lookalike)
   best = ranking.filter(it => it.verdict == :recommended).map(it => it.product)

@@ -1,4 +1,5 @@
-// Picks and the plan as they're written in the page's address, such as "pasta.-drinks" and
+// What the page's address holds: the picks, the plan, the batch of receipts and "Lift against".
+// Picks are written as "pasta.-drinks", and a plan as
 // "wine-cheese-10-all_day-station.wine-pasta-25-evening-station-campus-anyway".
 import url { Param }
 import ./baseline { Comparison }
@@ -8,7 +9,65 @@ import ./plan { Percent, Plan, Promotion, Stores, Time }
 
 const anyway = "-anyway"
 
+// These are their names in the address. Each has a field in Link for what's read from it, and one
+// in Unused for what's lost.
+pub type Parameter = picks | plan | batch | compare
+
+// An Href needs a parameter's name to be written out.
+pub fn Parameter.set_to(self, value: Str) -> Href {
+  match self {
+    :picks => "?picks={value}"
+    :plan => "?plan={value}"
+    :batch => "?batch={value}"
+    :compare => "?compare={value}"
+  }
+}
+
+pub data Link { picked: Picks, planned: Plan, batch: u32, comparison: Comparison, unused: Unused }
+
+// What an address holds that the page isn't using.
+pub data Unused {
+  promotions: Int = 0,
+  picks: Int = 0,
+  has_unread_batch: Bool = false,
+  has_unread_comparison: Bool = false,
+}
+
+// A parameter that's given twice is read from its first value. What's unused is all that's written,
+// less what's in use, so this needn't know why anything was skipped.
+pub fn Link.read(address: Str) -> Link {
+  query = query_of(address)
+  picked = read_picks(first_value(query, :picks))
+  planned = read_plan(first_value(query, :plan))
+  batch = read_batch(first_value(query, :batch)) else 1
+  comparison = Comparison.from_name(first_value(query, :compare)) else :size
+  unused = Unused {
+    promotions: filled_values(query, :plan).sum(it => parts_of(it).size) - planned.all.size,
+    picks: filled_values(query, :picks).sum(it => parts_of(it).size) - picked.all.size,
+    has_unread_batch: filled_values(query, :batch).any(it => read_batch(it) != batch),
+    has_unread_comparison: filled_values(query, :compare).any(it => it != comparison.name),
+  }
+
+  Link { picked, planned, batch, comparison, unused }
+}
+
+fn query_of(address: Str) -> List<Param> {
+  (before_fragment, _) = address.cut('#')
+  (_, query) = before_fragment.cut('?')
+  url.parse_query(query else "")
+}
+
+fn first_value(query: [Param], parameter: Parameter) -> Text {
+  query.first_where(it => it.name == parameter.name)?.value else ""
+}
+
+fn filled_values(query: [Param], parameter: Parameter) -> List<Text> {
+  query.filter(it => it.name == parameter.name and not it.value.is_empty()).map(it => copy it.value)
+}
+
 fn parts_of(text: Str) -> List<Str> { text.split('.').list().filter(part => not part.is_empty()) }
+
+fn read_batch(text: Str) -> u32? { u32.of(try text.to_int()) }
 
 pub fn write_picks(picks: Picks) -> Text {
   picks.all
@@ -17,8 +76,8 @@ pub fn write_picks(picks: Picks) -> Text {
 }
 
 // Anyone can edit an address, so words that mean nothing here are skipped.
-pub fn read_picks(text: Str) -> Picks {
-  // Unused.of goes by the number of picks, so that has to fall short whenever a part is lost.
+fn read_picks(text: Str) -> Picks {
+  // Link.read goes by the number of picks, so that has to fall short whenever a part is lost.
   spec parts = parts_of(text)
   claim result.all.size <= parts.size
   claim if result.all.size == parts.size {
@@ -43,7 +102,7 @@ fn write_promotion(it: Promotion) -> Text {
 }
 
 // A promotion is skipped whole if any part of it makes no sense.
-pub fn read_plan(text: Str) -> Plan {
+fn read_plan(text: Str) -> Plan {
   spec parts = parts_of(text)
   claim result.all.size <= parts.size
   claim if result.all.size == parts.size {
@@ -69,48 +128,4 @@ fn read_promotion(text: Str) -> Promotion? {
     time: try Time.from_name(time),
     overrules_hold: text.ends_with(anyway),
   }
-}
-
-pub fn read_batch(text: Str) -> u32? { u32.of(try text.to_int()) }
-
-// What an address holds that the page isn't using.
-pub data Unused {
-  promotions: Int = 0,
-  picks: Int = 0,
-  has_batch: Bool = false,
-  has_comparison: Bool = false,
-}
-
-// This takes what's in use from all that's written, so it needn't know why anything was skipped.
-// It also sees a parameter that's given twice, of which the page only reads the first.
-pub fn Unused.of(
-  query: [Param],
-  planned: Plan,
-  picked: Picks,
-  batch: u32,
-  comparison: Comparison,
-) -> Unused {
-  Unused {
-    promotions: values_of(query, "plan").sum(it => parts_of(it).size) - planned.all.size,
-    picks: values_of(query, "picks").sum(it => parts_of(it).size) - picked.all.size,
-    has_batch: values_of(query, "batch").any(it => read_batch(it) != batch),
-    has_comparison: values_of(query, "compare").any(it => it != comparison.name),
-  }
-}
-
-pub fn Unused.is_within(self, other: Unused) -> Bool {
-  @promotions <= other.promotions
-    and @picks <= other.picks
-    and (other.has_batch or not @has_batch)
-    and (other.has_comparison or not @has_comparison)
-}
-
-pub fn query_of(address: Str) -> List<Param> {
-  (before_fragment, _) = address.cut('#')
-  (_, query) = before_fragment.cut('?')
-  url.parse_query(query else "")
-}
-
-fn values_of(query: [Param], name: Str) -> List<Text> {
-  query.filter(it => it.name == name and not it.value.is_empty()).map(it => copy it.value)
 }

@@ -77,7 +77,17 @@ test "all of an address that the page wrote is in use" (
 ) {
   (planned, picked) = (Plan.of(promotions), Picks.of(wanted))
   (plan_text, picks_text) = (write_plan(planned), write_picks(picked))
-  query = query_of("/?plan={plan_text}&picks={picks_text}&batch={batch}&compare={comparison.name}")
-  expect Unused.of(query, read_plan(plan_text), read_picks(picks_text), batch, comparison)
-    == Unused {}
+  address = "/?plan={plan_text}&picks={picks_text}&batch={batch}&compare={comparison.name}"
+  expect Link.read(address) == Link { picked, planned, batch, comparison, unused: Unused {} }
+}
+
+test "each parameter is read by the name that it's written with" {
+  parameter = each(Parameter.all)
+  expect first_value(query_of("{parameter.set_to("a&b")}"), parameter) == "a&b"
+}
+
+test "a parameter is read from its first value, even an empty one, and never from the fragment" {
+  link = Link.read("/?picks=&picks=wine&batch=&batch=2&compare=moon&compare=setting#&plan=junk")
+  expect (link.picked.all.size, link.batch, link.comparison) == (0, 1, :size)
+  expect link.unused == Unused { picks: 1, has_unread_batch: true, has_unread_comparison: true }
 }
