@@ -3,11 +3,12 @@
 // A full cart holds more of everything, so next to the average basket, any two products of the
 // weekly shop look like companions. Baskets are therefore sorted into groups of comparable ones,
 // and each matching basket is measured against its own group.
-import ./basket { Basket, Hour }
+import ./basket { Basket }
 import ./catalog { Product, Store }
 import ./lift_rule { are_comparable, comparable_to, expected_by_chance, one_of_each_kind }
 import ./picks { Picks, is_asked_for }
 import ./tally { Tally }
+import ./time_of_day { TimeOfDay }
 
 part proofs/baseline
 
@@ -19,8 +20,6 @@ pub table Comparison | label: Str {
 
 // The number of baskets that chance would put a product in, and how much that number would vary.
 pub data Expectation { count: F64 = 0.0, variance: F64 = 0.0 }
-
-pub type TimeOfDay = morning | afternoon | evening
 
 // What comparable baskets have in common. A part that isn't compared is none.
 data Likeness { size: Int? = none, store: Store? = none, time: TimeOfDay? = none }
@@ -83,11 +82,7 @@ fn likeness(basket: Basket, picks: Picks, comparison: Comparison) -> Likeness {
   size = basket.products.count(product => not picks.covers(product))
   match comparison {
     :size => Likeness { size }
-    :setting => Likeness { size, store: basket.store, time: time_of_day(basket.hour) }
+    :setting => Likeness { size, store: basket.store, time: TimeOfDay.at(basket.hour) }
     :everything => Likeness {}
   }
-}
-
-pub fn time_of_day(hour: Hour) -> TimeOfDay {
-  if hour < 12 { :morning } else if hour < 17 { :afternoon } else { :evening }
 }

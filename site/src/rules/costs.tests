@@ -1,7 +1,8 @@
 import ./catalog { Store }
 import ./evidence { Status }
-import ./plan { Promotion, Time, percents }
+import ./plan { Promotion, percents }
 import ./samples { basket_of, copies }
+import ./time_of_day { TimeOfDay }
 
 fn running(first: Product, second: Product, percent: Percent) -> Judged {
   Judged { promotion: Promotion { first, second, percent }, seen: 10, status: :running(2.0) }
@@ -48,7 +49,16 @@ const stock: List<Product> = [:wine, :cheese, :pasta, :garlic]
 
 type Few = Int where 0 <= it < 4
 type Standing = qualified | overruled | held
-type Offer { first: Few, second: Few, step: Few, time: Time, is_local: Bool, standing: Standing }
+
+type Offer {
+  first: Few,
+  second: Few,
+  step: Few,
+  time: TimeOfDay,
+  is_local: Bool,
+  standing: Standing,
+}
+
 type Trip { lacks: List<Few>, is_local: Bool, hour: Few }
 type Offers = List<Offer> where it.size <= 12
 
@@ -86,9 +96,9 @@ fn ring_up(judged: [Judged], baskets: [Basket]) -> Costs {
   for basket in baskets {
     var marked = List<Product>()
     now = match basket.hour {
-      7..=11 => Time.morning
-      12..=16 => Time.afternoon
-      else => Time.evening
+      7..=11 => TimeOfDay.morning
+      12..=16 => TimeOfDay.afternoon
+      else => TimeOfDay.evening
     }
 
     for at in order {

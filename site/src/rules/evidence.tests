@@ -1,8 +1,8 @@
 import ./catalog { Product, Store }
 import ./invent { invent_receipts }
 import ./pairs { recommended_pairs }
-import ./plan { Time }
 import ./samples { copies }
+import ./time_of_day { TimeOfDay }
 
 const wine_and_cheese = Promotion { first: :wine, second: :cheese }
 
@@ -23,7 +23,7 @@ test "the day is divided at noon and 5 pm" {
     + copies(2, both, hour: 12)
     + copies(4, both, hour: 16)
     + copies(8, both, hour: 17)
-  counts = Time.all.map(
+  counts = TimeOfDay.all.map(
     time => judge_promotion(Promotion { ..wine_and_cheese, time }, baskets, :size).seen
   )
   expect counts == [15, 1, 6, 8]

@@ -5,7 +5,8 @@ import url { Param }
 import ./baseline { Comparison }
 import ./catalog { Product, Store, Topic }
 import ./picks { Pick, Picks }
-import ./plan { Percent, Plan, Promotion, Stores, Time }
+import ./plan { Percent, Plan, Promotion, Stores }
+import ./time_of_day { TimeOfDay }
 
 const anyway = "-anyway"
 
@@ -125,7 +126,7 @@ fn read_promotion(text: Str) -> Promotion? {
     second,
     percent: try Percent.of(try percent.to_int()),
     stores: try Stores.of(stores),
-    time: try Time.from_name(time),
+    time: try TimeOfDay.from_name(time),
     overrules_hold: text.ends_with(anyway),
   }
 }

@@ -1,20 +1,13 @@
 // The promotions that the grocer has planned.
-import ./baseline { time_of_day }
 import ./basket { Basket }
 import ./catalog { Product, Store }
+import ./time_of_day { TimeOfDay }
 
 pub const max_promotions = 12
 
 pub type Percent = Int where 5 <= it <= 50 and it % 5 == 0
 
 pub const percents: List<Percent> = [5, 10, 15, 20, 25, 30, 35, 40, 45, 50]
-
-pub table Time | label: Str {
-  all_day      | "All day"
-  morning      | "Morning"
-  afternoon    | "Afternoon"
-  evening      | "Evening"
-}
 
 pub type Stores = Set<Store> where it.size > 0
 
@@ -23,7 +16,7 @@ pub data Promotion {
   second: Product,
   percent: Percent = 10,
   stores: Stores = Set.of(Store.all),
-  time: Time = :all_day,
+  time: TimeOfDay = :all_day,
   overrules_hold: Bool = false,  // This is its "Run anyway" switch.
 } where first != second
 
@@ -53,12 +46,7 @@ pub fn Promotion.with_store(self, store: Store, is_in: Bool) -> Promotion? {
 pub fn Promotion.covers(self, basket: Basket) -> Bool {
   claim result == is_own_basket(self, basket)
 
-  @stores.has(basket.store) and match @time {
-    :all_day => true
-    :morning => time_of_day(basket.hour) == :morning
-    :afternoon => time_of_day(basket.hour) == :afternoon
-    :evening => time_of_day(basket.hour) == :evening
-  }
+  @stores.has(basket.store) and @time.covers(basket.hour)
 }
 
 pub spec fn is_own_basket(promotion: Promotion, basket: Basket) -> Bool {

@@ -6,8 +6,9 @@ import ../dashboard
 import ../rules/catalog { Store, Usd }
 import ../rules/companions { Verdict, min_sightings }
 import ../rules/evidence { Judged }
-import ../rules/plan { Promotion, Time, max_promotions, percents }
+import ../rules/plan { Promotion, max_promotions, percents }
 import ../rules/plan_csv { write_csv }
+import ../rules/time_of_day { TimeOfDay }
 import ./wording { baskets_text, dollars, pair_name, times }
 
 pub view PlanPanel() {
@@ -143,7 +144,7 @@ view Terms(promotion: Promotion, name: Str) {
       value={promotion.time}
       on.change={dashboard.change_promotion(Promotion { ..promotion, time: value })}
     >
-      for time in Time.all { <option value={time.name}>{time.label}</option> }
+      for time in TimeOfDay.all { <option value={time.name}>{time.label}</option> }
     </select>
     <div class="stores" role="group" aria-label="Stores for {name}">
       for store in Store.all {
