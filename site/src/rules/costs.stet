@@ -96,7 +96,9 @@ fn bearer(judged: [Judged], basket: Basket, product: Product) -> Int? {
       none => highest == 0 and every other in judged[..at] { not offers(other, basket, product) }
     }
 
-    if it.promotion.has(product) and it.promotion.percent > highest and it.applies(basket) {
+    if it.promotion.products().has(product)
+        and it.promotion.percent > highest
+        and it.applies(basket) {
       best = at
       highest = it.promotion.percent
     }

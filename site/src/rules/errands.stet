@@ -1,6 +1,7 @@
 // The reasons why people go shopping. These are the patterns that are planted in the receipts, and
 // the analysis has to find them without reading this file.
 import ./catalog { Product, Store }
+import ./two_products { TwoProducts }
 
 pub data Errand {
   // How often this errand is run, next to the others.
@@ -156,6 +157,9 @@ pub const errands: List<Errand> = [
 ]
 
 // Someone who already has one of a pair seldom takes the other.
-pub const rivals: List<(Product, Product)> = [
-  (:milk, :oat_milk), (:coffee, :tea), (:bread, :baguette), (:pasta, :rice),
+pub const rivals: List<TwoProducts> = [
+  TwoProducts(:milk, :oat_milk),
+  TwoProducts(:coffee, :tea),
+  TwoProducts(:bread, :baguette),
+  TwoProducts(:pasta, :rice),
 ]

@@ -75,7 +75,7 @@ test "a promotion runs just if its baskets alone would put it on the first scree
   own = baskets.filter(it => it.store is :station | :campus and it.hour >= 17)
   comparison = each(Comparison.all)
   listed = recommended_pairs(own, comparison)
-  expect listed.any(pair => pair.has(:wine))
+  expect listed.any(pair => pair.products().has(:wine))
   for product in Product.all {
     if product == :wine { continue }
     stores = Set.of([Store.station, :campus])
@@ -90,7 +90,7 @@ test "a promotion runs just if its baskets alone would put it on the first scree
       comparison,
     )
     expect (one.seen, one.status) == (other.seen, other.status)
-    match listed.first_where(pair => pair.has(:wine) and pair.has(product)) {
+    match listed.first_where(pair => pair.products().has(:wine) and pair.products().has(product)) {
       some(pair) => expect (one.seen, one.status) == (pair.seen, :running(pair.lift))
       none => expect not one.is_running()
     }

@@ -3,6 +3,7 @@ import random { Rng }
 import ./basket { Basket, Hour, first_hour, last_hour }
 import ./catalog { Product, Store }
 import ./errands { Errand, errands, rivals }
+import ./two_products { TwoProducts }
 
 const favorite_store_chance = 0.4
 const second_errand_chance = 0.15
@@ -80,5 +81,5 @@ fn buy(edit rng: Rng, edit basket: Basket, product: Product) {
 }
 
 fn are_rivals(one: Product, other: Product) -> Bool {
-  rivals.any(((a, b)) => (a == one and b == other) or (a == other and b == one))
+  rivals.any(it => it.is_same_pair(TwoProducts(one, other)))
 }

@@ -5,13 +5,14 @@ import ./catalog { Product }
 import ./companions { Companion, Lift, rank_companions }
 import ./lift_rule { expected_by_chance, is_worth_recommending, lift_of, times_seen }
 import ./picks { Pick, Picks }
+import ./two_products { TwoProducts }
 
 part proofs/pairs
 
 // `expected` and `lift` are those of `second` when `first` is the only pick.
 pub data Pair { first: Product, second: Product, seen: Int, expected: F64, lift: Lift }
 
-pub fn Pair.has(self, product: Product) -> Bool { @first == product or @second == product }
+pub fn Pair.products(self) -> TwoProducts { TwoProducts(@first, @second) }
 
 pub fn Pair.extra_baskets(self) -> F64 { F64(@seen) - @expected }
 
@@ -126,15 +127,10 @@ fn first_of_each(pairs: [Pair]) -> List<Pair> {
 
   var firsts = List<Pair>()
   for pair in pairs {
-    if not firsts.any(it => it.is_same_as(pair)) { firsts.push(pair) }
+    if not firsts.any(it => it.products().is_same_pair(pair.products())) { firsts.push(pair) }
   }
 
   firsts
-}
-
-fn Pair.is_same_as(self, other: Pair) -> Bool {
-  (@first, @second) == (other.first, other.second)
-    or (@second, @first) == (other.first, other.second)
 }
 
 fn pairs_from(first: Product, baskets: [Basket], comparison: Comparison) -> List<Pair> {

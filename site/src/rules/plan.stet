@@ -2,6 +2,7 @@
 import ./basket { Basket }
 import ./catalog { Product, Store }
 import ./time_of_day { TimeOfDay }
+import ./two_products { TwoProducts }
 
 pub const max_promotions = 12
 
@@ -20,11 +21,7 @@ pub data Promotion {
   overrules_hold: Bool = false,  // This is its "Run anyway" switch.
 } where first != second
 
-pub fn Promotion.is_on(self, one: Product, other: Product) -> Bool {
-  (@first, @second) == (one, other) or (@second, @first) == (one, other)
-}
-
-pub fn Promotion.has(self, product: Product) -> Bool { @first == product or @second == product }
+pub fn Promotion.products(self) -> TwoProducts { TwoProducts(@first, @second) }
 
 // In the catalog's order.
 pub fn Promotion.store_list(self) -> List<Store> { Store.all.filter(store => @stores.has(store)) }
@@ -79,7 +76,9 @@ pub fn Plan.of(promotions: [Promotion]) -> Plan {
   kept
 }
 
-pub fn Plan.has(self, one: Product, other: Product) -> Bool { @all.any(it => it.is_on(one, other)) }
+pub fn Plan.has(self, one: Product, other: Product) -> Bool {
+  @all.any(it => it.products().is_same_pair(TwoProducts(one, other)))
+}
 
 // Returns false if the pair is already in the plan, or there's no room for it.
 pub fn Plan.add(edit self, promotion: Promotion) -> Bool {
@@ -98,12 +97,12 @@ pub fn Plan.change(edit self, promotion: Promotion) {
     @all[at] == if are_one_pair(was, promotion) { promotion } else { was }
   }
 
-  found = @all.find_where(it => it.is_on(promotion.first, promotion.second))
+  found = @all.find_where(it => it.products().is_same_pair(promotion.products()))
   if found is some(at) { @all[at] = promotion }
 }
 
 pub fn Plan.remove(edit self, promotion: Promotion) {
   claim @all == (old @all).filter(it => not are_one_pair(it, promotion))
 
-  @all.retain(it => not it.is_on(promotion.first, promotion.second))
+  @all.retain(it => not it.products().is_same_pair(promotion.products()))
 }

@@ -138,7 +138,7 @@ view Thread(pair: Pair, pointed: Product?) {
   <path
     class="thread aisle-{pair.first.category.name}"
     id="thread-{pair.first.name}-{pair.second.name}"
-    class.faded={pointed is some(product) and not pair.has(product)}
+    class.faded={pointed is some(product) and not pair.products().has(product)}
     stroke-width={(0.1 * pair.lift).round_to(2)}
     d="M {start.x} {start.y} C {leave.x} {leave.y} {arrive.x} {arrive.y} {end.x} {end.y}"
   />
