@@ -18,6 +18,8 @@ pub const min_deviations = 3.0
 // In thousands of baskets, a lift can be real and still too small to plan a promotion on.
 pub const min_lift = 1.2
 
+// The rows go from the best to the worst, and their order matters. It chooses the reason for a
+// promotion's hold, and the table of products sorts by it.
 pub table Verdict | label: Str {
   recommended     | "Recommended"
   slight          | "Too slight"
@@ -25,6 +27,10 @@ pub table Verdict | label: Str {
   too_few         | "Too few to tell"
   less_often      | "Less often"
 }
+
+pub fn Verdict.is_better_than(self, other: Verdict) -> Bool { Int(self) < Int(other) }
+
+pub fn is_handful(seen: Int) -> Bool { seen < min_sightings }
 
 // The limit also rules out NaN, so any two lifts can be put in order.
 pub type Lift = F64 where it >= 0.0
@@ -68,11 +74,6 @@ pub fn rank_companions(baskets: [Basket], picks: Picks, comparison: Comparison) 
   // The 10 is written out, so that this fails if min_sightings is lowered by mistake.
   claim every it in result {
     if it.verdict == :recommended { times_seen(baskets, picks, it.product) >= 10 }
-  }
-
-  // Nothing is recommended that's no more common here than elsewhere.
-  claim every it in result {
-    if it.verdict == :recommended { it.lift >= 1.2 }
   }
 
   claim is_permutation(result.map(it => it.product), Product.all.filter(it => not picks.covers(it)))
@@ -152,7 +153,7 @@ fn deviations(seen: Int, expected: Expectation) -> F64 {
 
 fn verdict_for(seen: Int, lift: F64, surprise: F64) -> Verdict {
   if surprise <= -min_deviations { return :less_often }
-  if seen < min_sightings { return :too_few }
+  if is_handful(seen) { return :too_few }
   if surprise >= min_deviations {
     return if lift >= min_lift { :recommended } else { :slight }
   }

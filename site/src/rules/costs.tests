@@ -5,7 +5,7 @@ import ./samples { basket_of, copies }
 import ./time_of_day { TimeOfDay }
 
 fn running(first: Product, second: Product, percent: Percent) -> Judged {
-  Judged { promotion: Promotion { first, second, percent }, seen: 10, status: :running(2.0) }
+  Judged { promotion: Promotion { first, second, percent }, seen: 10, status: :qualified(2.0) }
 }
 
 test amount_off {
@@ -74,7 +74,7 @@ fn Offer.judged(self) -> Judged? {
   }
 
   status = match @standing {
-    :qualified => Status.running(2.0)
+    :qualified => Status.qualified(2.0)
     :overruled => :running_anyway(:chance)
     :held => :on_hold(:chance)
   }

@@ -2,17 +2,19 @@
 // stores and time were the only ones. If it falls short, the grocer can overrule the hold.
 import ./baseline { Comparison }
 import ./basket { Basket }
-import ./companions { Companion, Lift, Verdict, judge_one, min_sightings }
+import ./companions { Companion, Lift, Verdict, is_handful, judge_one }
 import ./lift_rule { lift_of }
 import ./pairs { is_recommended_pair, times_together }
 import ./picks { Picks }
 import ./plan { Promotion, is_own_basket }
 
-pub type Status = running(lift: Lift) | running_anyway(reason: Verdict) | on_hold(reason: Verdict)
+part proofs/evidence
+
+pub type Status = qualified(lift: Lift) | running_anyway(reason: Verdict) | on_hold(reason: Verdict)
 
 pub fn Status.label(self) -> Text {
   match self {
-    :running(_) => "Running"
+    :qualified(_) => "Running"
     :running_anyway(_) => "Running anyway"
     :on_hold(_) => "On hold"
   }
@@ -21,9 +23,9 @@ pub fn Status.label(self) -> Text {
 // `seen` is the number of the promotion's own baskets that hold both products.
 pub data Judged { promotion: Promotion, seen: Int, status: Status }
 
-pub fn Judged.qualifies(self) -> Bool { @status is :running(_) }
+pub fn Judged.qualifies(self) -> Bool { @status is :qualified(_) }
 
-pub fn Judged.is_running(self) -> Bool { @status is :running(_) | :running_anyway(_) }
+pub fn Judged.is_running(self) -> Bool { @status is :qualified(_) | :running_anyway(_) }
 
 pub fn Judged.applies(self, basket: Basket) -> Bool {
   @is_running()
@@ -50,7 +52,7 @@ pub fn judge_promotion(promotion: Promotion, baskets: [Basket], comparison: Comp
     == (forward or backward or (promotion.overrules_hold and result.seen >= 10))
 
   // Its lift is the highest that it's recommended with.
-  claim if result.status is :running(lift) {
+  claim if result.status is :qualified(lift) {
     ((forward and lift == forward_lift) or (backward and lift == backward_lift))
       and (not forward or lift >= forward_lift)
       and (not backward or lift >= backward_lift)
@@ -68,29 +70,27 @@ pub fn judge_promotion(promotion: Promotion, baskets: [Basket], comparison: Comp
         and it.products.has(promotion.first)
         and it.products.has(promotion.second)
     }) >= 10
+  } by {
+    counts_own_baskets(promotion, baskets)
   }
 
   covered = baskets.filter(basket => promotion.covers(basket))
-  prove times_together(own, promotion.first, promotion.second) == baskets.count(it => {
-    is_own_basket(promotion, it)
-      and it.products.has(promotion.first)
-      and it.products.has(promotion.second)
-  })
-
   one = judge_one(promotion.second, covered, Picks.only(promotion.first), comparison)
   other = judge_one(promotion.first, covered, Picks.only(promotion.second), comparison)
   best = if is_stronger(other, one) { other } else { one }
+  Judged { promotion, seen: best.seen, status: status_for(best, promotion.overrules_hold) }
+}
 
-  // A handful is told by its count, since "less often" can be the verdict on one too.
-  status = if best.is_recommended() {
-    Status.running(best.lift)
-  } else if promotion.overrules_hold and best.seen >= min_sightings {
-    :running_anyway(best.verdict)
-  } else {
-    :on_hold(best.verdict)
-  }
+fn is_stronger(one: Companion, other: Companion) -> Bool {
+  if one.verdict == other.verdict { return one.lift > other.lift }
+  one.verdict.is_better_than(other.verdict)
+}
 
-  Judged { promotion, seen: best.seen, status }
+// A handful is told by its count, since "less often" can be the verdict on one too.
+fn status_for(best: Companion, overrules_hold: Bool) -> Status {
+  if best.is_recommended() { return :qualified(best.lift) }
+  if overrules_hold and not is_handful(best.seen) { return :running_anyway(best.verdict) }
+  :on_hold(best.verdict)
 }
 
 // A switch lifts a hold and does nothing else. It never changes a count, a lift or a reason.
@@ -100,18 +100,9 @@ pub proof fn only_lifts_a_hold(promotion: Promotion, baskets: [Basket], comparis
 
   claim on.seen == off.seen
   claim match off.status {
-    :running(_) => on.status == off.status
+    :qualified(_) => on.status == off.status
     :running_anyway(_) => false
     :on_hold(reason) => on.status
       == if off.seen >= 10 { :running_anyway(reason) } else { off.status }
-  }
-}
-
-// Verdicts are listed from the best to the worst.
-fn is_stronger(one: Companion, other: Companion) -> Bool {
-  if one.verdict == other.verdict {
-    one.lift > other.lift
-  } else {
-    Int(one.verdict) < Int(other.verdict)
   }
 }

@@ -14,7 +14,7 @@ test "a promotion needs ten baskets in its own stores, however many it has elsew
   promotion = Promotion { ..wine_and_cheese, stores: Set.of([Store.station]) }
   judged = judge_promotion(promotion, baskets, each(Comparison.all))
   expect judged.seen == count
-  expect judged.status == if is_enough { Status.running(51.0) } else { :on_hold(:too_few) }
+  expect judged.status == if is_enough { Status.qualified(51.0) } else { :on_hold(:too_few) }
 }
 
 test "the day is divided at noon and 5 pm" {
@@ -67,7 +67,7 @@ test "a promotion can't be run anyway on a handful of its own baskets, whatever 
 test "a promotion that qualifies has its lift, whatever its switch says" {
   baskets = copies(10, [:wine, :cheese]) + copies(500, [:soap])
   promotion = Promotion { ..wine_and_cheese, overrules_hold: each(false, true) }
-  expect judge_promotion(promotion, baskets, :everything).status == :running(51.0)
+  expect judge_promotion(promotion, baskets, :everything).status == :qualified(51.0)
 }
 
 test "a promotion runs just if its baskets alone would put it on the first screen, with that lift" {
@@ -91,7 +91,7 @@ test "a promotion runs just if its baskets alone would put it on the first scree
     )
     expect (one.seen, one.status) == (other.seen, other.status)
     match listed.first_where(pair => pair.products().has(:wine) and pair.products().has(product)) {
-      some(pair) => expect (one.seen, one.status) == (pair.seen, :running(pair.lift))
+      some(pair) => expect (one.seen, one.status) == (pair.seen, :qualified(pair.lift))
       none => expect not one.is_running()
     }
   }

@@ -19,7 +19,7 @@ pub fn write_csv(judged: [Judged], costs: [Usd]) -> Text {
       it.promotion.time.label,
       "{it.promotion.percent}",
       it.status.label(),
-      if it.status is :running(lift) { lift.to_fixed(1) } else { "" },
+      if it.status is :qualified(lift) { lift.to_fixed(1) } else { "" },
       "{it.seen}",
       "{costs[at]}",
     ])

@@ -7,7 +7,7 @@ test "numbers over a thousand are plain, and a promotion on hold or run anyway h
     Judged {
       promotion: Promotion { first: :wine, second: :pasta, percent: 25, stores },
       seen: 1340,
-      status: :running(1.88),
+      status: :qualified(1.88),
     },
     Judged {
       promotion: Promotion { first: :oat_milk, second: :tea, stores, time: :morning },

@@ -4,7 +4,7 @@ import icons { Icon }
 import widgets/toasts
 import ../dashboard
 import ../rules/catalog { Store, Usd }
-import ../rules/companions { Verdict, min_sightings }
+import ../rules/companions { Verdict, is_handful, min_sightings }
 import ../rules/evidence { Judged }
 import ../rules/plan { Promotion, max_promotions, percents }
 import ../rules/plan_csv { write_csv }
@@ -63,7 +63,7 @@ view PromotionRow(judged: Judged, cost: Usd) {
     </h3>
     <p class="evidence">
       match judged.status {
-        :running(lift) => {
+        :qualified(lift) => {
           <span class="badge success state">{judged.status.label()}</span>
           <span class="strength"><b class="lift">{times(lift)}</b>" lift"</span>
         }
@@ -95,7 +95,7 @@ view PromotionRow(judged: Judged, cost: Usd) {
 
 view RunAnyway(judged: Judged, name: Str) {
   live promotion = judged.promotion
-  live is_handful = judged.seen < min_sightings
+  live has_note = is_handful(judged.seen)
   live note_id: HtmlName = "handful-{@promotion.first.name}-{@promotion.second.name}"
 
   <div class="run-anyway">
@@ -106,7 +106,7 @@ view RunAnyway(judged: Judged, name: Str) {
             type="checkbox"
             role="switch"
             aria-label="Run anyway: {name}"
-            aria-describedby={if @is_handful { some(@note_id) } else { none }}
+            aria-describedby={if @has_note { some(@note_id) } else { none }}
             checked={@promotion.overrules_hold}
             on.change={dashboard.change_promotion(Promotion {
               ..@promotion,
@@ -117,7 +117,7 @@ view RunAnyway(judged: Judged, name: Str) {
         </label>
       }
     </div>
-    <p class={if @is_handful { "note" } else { "room-for-note" }} id={@note_id}>
+    <p class={if @has_note { "note" } else { "room-for-note" }} id={@note_id}>
       "Even with this on, it needs {min_sightings} baskets. Try more stores or another time."
     </p>
   </div>
