@@ -1,6 +1,4 @@
-import router
 import widgets/toasts
-import widgets/tooltips
 import ./dashboard
 import ./views/charts { Charts }
 import ./views/findings { Findings }
@@ -14,6 +12,7 @@ import ./views/ranking { Ranking }
 import ./views/receipts { Receipts }
 import ./views/settings { Settings }
 import ./views/shelves { Shelves }
+import ./views/tips { Tips }
 
 view Page() {
   <LinkWarning/>
@@ -27,9 +26,7 @@ view Page() {
     <div class="floor"><Shelves/><Answers/></div>
   </div>
   <toasts.ToastList/>
-
-  // A tooltip keeps the words that it opened with, and any figure may change with the address.
-  <tooltips.Tooltips key={router.url}/>
+  <Tips/>
 }
 
 view Answers() {

@@ -9,9 +9,6 @@ figcaption { display: flex; flex-wrap: wrap; align-items: baseline; justify-cont
 .fill { background: var(--required) }
 .bar:hover .fill { filter: brightness(1.2) }
 
-/* It may cover the bar that's tapped next. */
-.charts :global(#tapped-tip) { pointer-events: none }
-
 .upright { flex: 1; display: flex; gap: 2px; min-height: 7rem; padding-top: 1rem }
 .upright .bar { flex: 1; display: grid; grid-template: 1fr 1.1rem / minmax(0, 1fr); min-width: 0 }
 .upright .usual { inset: auto 0 0; border-radius: 3px 3px 0 0 }

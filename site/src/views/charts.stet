@@ -1,9 +1,9 @@
 // The charts of basket size, hour and store. Each has the matching baskets in front of them all.
-import widgets/floating { Placement }
 import ../dashboard
 import ../rules/basket { first_hour }
 import ../rules/catalog { Store }
 import ../rules/profile { Profile, largest_size }
+import ./tips { Tappable }
 import ./wording { baskets_text, hour_text, percent }
 
 // `length` and `usual_length` are percentages of the chart, which the longest bar fills.
@@ -11,22 +11,6 @@ data Bar { key name: Text, tick: Text, share: Text, tip: Text, length: F64, usua
 
 // What a bar is called in full, and under the chart.
 data Label { name: Text, tick: Text }
-
-// The page's tooltips don't open for a finger, so the charts draw one of their own. These are the
-// tips of the bar that a finger is on, and of the one that it tapped.
-var pressed: Text? = none
-var tapped: Text? = none
-
-// A swipe is canceled, and has no pointerup, so it changes nothing here.
-task follow_taps {
-  restart on dashboard.matching
-
-  (@pressed, @tapped) = (none, none)
-  loop {
-    await Window.wait_for(["pointerup", "keydown"])
-    @tapped = @pressed.take()
-  }
-}
 
 pub view Charts() {
   live these = Profile.of(dashboard.matching)
@@ -58,16 +42,6 @@ pub view Charts() {
       <span class="key fill"></span>"Share of these baskets"
       <span class="key usual"></span>"Share of all baskets"
     </p>
-    if @tapped is some(tip) {
-      <floating.Panel
-        key={tip}
-        id="tapped-tip"
-        anchor={:element(".bar.tapped")}
-        placement={Placement { align: :center }}
-      >
-        <div role="tooltip">{tip}</div>
-      </floating.Panel>
-    }
   </section>
 }
 
@@ -104,21 +78,9 @@ view Rows(bars: [Bar]) {
   </div>
 }
 
-// A mouse that comes to a bar opens its usual tooltip, in place of a tapped one.
+// A tip begins with its bar's name, so no two are alike, as Tappable needs.
 view BarWithTip(tip: Str, children: view()) {
-  <div
-    class="bar"
-    class.tapped={@tapped == tip}
-    role="img"
-    tabindex="0"
-    aria-label={tip}
-    data-tip={tip}
-    on.pointerdown={if event.touch or event.pen { @pressed = tip }}
-    on.pointercancel={@pressed = none}
-    on.pointerenter={if not event.touch { @tapped = none }}
-  >
-    children()
-  </div>
+  <Tappable class="bar" role="img" aria-label={tip} tip={tip}>children()</Tappable>
 }
 
 fn bars_of(counts: [Int], usual: [Int], label_at: fn(Int) -> Label) -> List<Bar> {

@@ -1,0 +1,2 @@
+/* It may cover what's tapped next. */
+:global(#tapped-tip) { pointer-events: none }
