@@ -40,6 +40,9 @@ body { background: var(--paper); font-variant-numeric: tabular-nums }
   background: var(--card);
 }
 
+/* Such a panel takes the focus only to keep the keyboard's place, so it needs no ring. */
+.panel[tabindex="-1"] { outline: none }
+
 /* A box that scrolls has a shadow at its foot for as long as there's more below. */
 .scrolls {
   overflow-y: auto;

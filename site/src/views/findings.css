@@ -1,4 +1,3 @@
-section { outline: none }
 header { display: flex; flex-wrap: wrap; align-items: baseline; justify-content: space-between; column-gap: 1rem }
 h2 small { color: var(--muted-foreground); font: 400 0.8125rem var(--font-sans) }
 

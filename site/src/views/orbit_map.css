@@ -1,4 +1,4 @@
-section { gap: 0.25rem; outline: none }
+section { gap: 0.25rem }
 
 .map { position: relative; width: min(100%, 34rem); aspect-ratio: 1; margin: auto; container-type: inline-size }
 svg { position: absolute; inset: 0; width: 100%; height: 100% }

@@ -1,10 +1,11 @@
 // Every recommended pair, and what it's worth.
 import fields
-import extra/data_table { Query }
+import extra/data_table
 import ../dashboard
 import ../rules/catalog { Product }
 import ../rules/pairs { Pair }
 import ./plan_button { PlanButton }
+import ./table_panel { TablePanel }
 import ./wording { pair_name, times, whole_number }
 
 // The table sorts by a row's fields, so the pair's name and its extras have to be some.
@@ -21,8 +22,6 @@ data Row {
 Row is fields.Fields
 
 pub view PairTable() {
-  var query = Query { page_size: 10 }
-
   live columns = [
     data_table.column("name", "Pair"),
     data_table.column("lift", "Lift", cell_class: "card-top"),
@@ -32,34 +31,19 @@ pub view PairTable() {
     data_table.actions_column("Plan", width: 112),
   ]
   live rows = dashboard.best_pairs.map(row_of)
-  live table = data_table.table(
-    @rows,
-    row => row.name,
-    @columns,
-    @query,
-    default_sort: "-extra_sales",
-    on.query: @query = value,
-  )
 
-  // A new list is read from its top.
-  task turn_to_first_page {
-    restart on dashboard.best_pairs
-
-    @query.page = 1
-  }
-
-  <section class="panel" id="pairs" tabindex="-1">
-    <header>
-      <h2>"Every pair, and what it's worth"</h2>
-      <p class="note">
-        "Extra baskets are those beyond what chance would give, and extra sales are both prices in each."
-      </p>
-    </header>
-    <data_table.Table table={@table} label="Recommended pairs" class="in-pane">
-      view cell(row, field) { <Cell row={row} field={field}/> }
-    </data_table.Table>
-    <data_table.Footer table={@table}/>
-  </section>
+  <TablePanel
+    id="pairs"
+    heading="Every pair, and what it's worth"
+    note="Extra baskets are those beyond what chance would give, and extra sales are both prices in each."
+    label="Recommended pairs"
+    rows={@rows}
+    id_of={row => row.name}
+    columns={@columns}
+    default_sort="-extra_sales"
+  >
+    view cell(row, field) { <Cell row={row} field={field}/> }
+  </TablePanel>
 }
 
 view Cell(row: Row, field: Str) {

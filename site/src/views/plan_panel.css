@@ -1,6 +1,5 @@
 /* No height here depends on a status or a figure, or the controls would move between two taps. That
    goes for what's below them too, since a page that's scrolled to its foot slides as it shortens. */
-section { outline: none }
 header { display: flex; align-items: center; justify-content: space-between; gap: 1rem }
 h2 small { color: var(--muted-foreground); font: 400 0.8125rem var(--font-sans) }
 

@@ -1,4 +1,3 @@
-section { outline: none }
 small { display: inline-block; min-width: 3.25rem; color: var(--muted-foreground) }
 
 .outcome { display: inline-flex; align-items: center; gap: 0.25rem 0.5rem }

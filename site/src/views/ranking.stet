@@ -1,12 +1,13 @@
 // Every product that isn't picked, with the figures behind its lift.
 import fields
 import icons { Icon }
-import extra/data_table { Query }
+import extra/data_table
 import ../dashboard
 import ../rules/catalog { Product }
 import ../rules/companions { Companion, Verdict }
 import ../rules/picks { Pick }
 import ./plan_button { CompanionPlanButton }
+import ./table_panel { TablePanel }
 import ./wording { estimate, percent, times }
 
 // The table sorts by a row's fields, so the product's name has to be one.
@@ -14,8 +15,6 @@ data Row { name: Text, product: Product, lift: F64, seen: Int, expected: F64, ve
 Row is fields.Fields
 
 pub view Ranking() {
-  var query = Query { page_size: 10 }
-
   live columns = [
     data_table.column("name", "Product"),
     data_table.column("lift", "Lift", cell_class: "card-top"),
@@ -25,34 +24,19 @@ pub view Ranking() {
     data_table.actions_column("Pick", width: 96),
   ]
   live rows = dashboard.ranked.map(row_of)
-  live table = data_table.table(
-    @rows,
-    row => row.name,
-    @columns,
-    @query,
-    default_sort: "-lift",
-    on.query: @query = value,
-  )
 
-  // A new ranking is read from its top.
-  task turn_to_first_page {
-    restart on dashboard.ranked
-
-    @query.page = 1
-  }
-
-  <section class="panel" id="ranking" tabindex="-1">
-    <header>
-      <h2>"Every product, by lift"</h2>
-      <p class="note">
-        "Lift is the number of these baskets that hold a product, over the number that comparable baskets lead you to expect."
-      </p>
-    </header>
-    <data_table.Table table={@table} label="Products by lift" class="in-pane">
-      view cell(row, field) { <Cell row={row} field={field}/> }
-    </data_table.Table>
-    <data_table.Footer table={@table}/>
-  </section>
+  <TablePanel
+    id="ranking"
+    heading="Every product, by lift"
+    note="Lift is the number of these baskets that hold a product, over the number that comparable baskets lead you to expect."
+    label="Products by lift"
+    rows={@rows}
+    id_of={row => row.name}
+    columns={@columns}
+    default_sort="-lift"
+  >
+    view cell(row, field) { <Cell row={row} field={field}/> }
+  </TablePanel>
 }
 
 view Cell(row: Row, field: Str) {

@@ -1,1 +1,0 @@
-section { outline: none }
