@@ -53,8 +53,12 @@ body { background: var(--paper); font-variant-numeric: tabular-nums }
 }
 
 h2 { margin: 0; outline: none; font-size: 1.25rem }
+h2 small { color: var(--muted-foreground); font: 400 0.8125rem var(--font-sans) }
 
 .note { margin: 0; color: var(--muted-foreground); font-size: 0.8125rem }
+
+/* What a panel says when it has nothing to show. */
+.nothing { margin: 0; padding: 1rem; border-radius: 10px; background: var(--paper); text-align: center }
 
 @media (prefers-reduced-motion: reduce) {
   * { transition: none !important; animation: none !important }

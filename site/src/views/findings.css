@@ -1,8 +1,7 @@
 header { display: flex; flex-wrap: wrap; align-items: baseline; justify-content: space-between; column-gap: 1rem }
-h2 small { color: var(--muted-foreground); font: 400 0.8125rem var(--font-sans) }
 
 .finds { display: grid; grid-template-columns: repeat(5, minmax(10.5rem, 1fr)); gap: 0.5rem; overflow-x: auto; scrollbar-width: thin }
-.find, .nothing { min-height: 5.75rem; border-radius: 10px }
+.find, .nothing { min-height: 5.75rem }
 
 .find {
   display: grid;
@@ -10,6 +9,7 @@ h2 small { color: var(--muted-foreground); font: 400 0.8125rem var(--font-sans) 
   align-items: center;
   gap: 0;
   padding: 0.5rem 0.75rem;
+  border-radius: 10px;
   outline-offset: -2px;
   background: var(--gold-soft);
   line-height: 1.3;
@@ -26,4 +26,4 @@ h2 small { color: var(--muted-foreground); font: 400 0.8125rem var(--font-sans) 
 .name, .detail { grid-column: 1 / -1 }
 .detail { color: var(--muted-foreground); font-size: 0.75rem }
 
-.nothing { display: grid; place-items: center; margin: 0; padding: 1rem; background: var(--paper); text-align: center }
+.nothing { display: grid; place-items: center }

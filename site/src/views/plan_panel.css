@@ -1,9 +1,7 @@
 /* No height here depends on a status or a figure, or the controls would move between two taps. That
    goes for what's below them too, since a page that's scrolled to its foot slides as it shortens. */
 header { display: flex; align-items: center; justify-content: space-between; gap: 1rem }
-h2 small { color: var(--muted-foreground); font: 400 0.8125rem var(--font-sans) }
 
-.nothing { margin: 0; padding: 1rem; border-radius: 10px; background: var(--paper); text-align: center }
 .totals { margin: 0; color: var(--muted-foreground) }
 .totals strong { color: var(--foreground); font-size: 1.25rem; white-space: nowrap }
 
