@@ -3,7 +3,6 @@ import random { Rng }
 import ./basket { Basket, Hour, first_hour, last_hour }
 import ./catalog { Product, Store }
 import ./errands { Errand, errands, rivals }
-import ./two_products { TwoProducts }
 
 const favorite_store_chance = 0.4
 const second_errand_chance = 0.15
@@ -80,6 +79,4 @@ fn buy(edit rng: Rng, edit basket: Basket, product: Product) {
   if not has_rival or rng.chance(both_rivals_chance) { basket.add(product) }
 }
 
-fn are_rivals(one: Product, other: Product) -> Bool {
-  rivals.any(it => it.is_same_pair(TwoProducts(one, other)))
-}
+fn are_rivals(one: Product, other: Product) -> Bool { rivals.any(it => it.are(one, other)) }

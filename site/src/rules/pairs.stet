@@ -127,7 +127,7 @@ fn first_of_each(pairs: [Pair]) -> List<Pair> {
 
   var firsts = List<Pair>()
   for pair in pairs {
-    if not firsts.any(it => it.products().is_same_pair(pair.products())) { firsts.push(pair) }
+    if not firsts.any(it => it.products().are(pair.first, pair.second)) { firsts.push(pair) }
   }
 
   firsts

@@ -77,7 +77,7 @@ pub fn Plan.of(promotions: [Promotion]) -> Plan {
 }
 
 pub fn Plan.has(self, one: Product, other: Product) -> Bool {
-  @all.any(it => it.products().is_same_pair(TwoProducts(one, other)))
+  @all.any(it => it.products().are(one, other))
 }
 
 // Returns false if the pair is already in the plan, or there's no room for it.
@@ -97,12 +97,12 @@ pub fn Plan.change(edit self, promotion: Promotion) {
     @all[at] == if are_one_pair(was, promotion) { promotion } else { was }
   }
 
-  found = @all.find_where(it => it.products().is_same_pair(promotion.products()))
+  found = @all.find_where(it => it.products().are(promotion.first, promotion.second))
   if found is some(at) { @all[at] = promotion }
 }
 
 pub fn Plan.remove(edit self, promotion: Promotion) {
   claim @all == (old @all).filter(it => not are_one_pair(it, promotion))
 
-  @all.retain(it => not it.products().is_same_pair(promotion.products()))
+  @all.retain(it => not it.products().are(promotion.first, promotion.second))
 }

@@ -9,8 +9,7 @@ pub fn TwoProducts.new(first: Product, second: Product) -> TwoProducts {
 
 pub fn TwoProducts.has(self, product: Product) -> Bool { @first == product or @second == product }
 
-// A pair is the same either way round, where `==` goes by the order too.
-pub fn TwoProducts.is_same_pair(self, other: TwoProducts) -> Bool {
-  (@first == other.first and @second == other.second)
-    or (@first == other.second and @second == other.first)
+// A pair is the same either way round.
+pub fn TwoProducts.are(self, one: Product, other: Product) -> Bool {
+  (@first == one and @second == other) or (@first == other and @second == one)
 }
