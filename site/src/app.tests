@@ -1,10 +1,35 @@
 import test_tabs { BrowserTab, css, open_tab, role }
+import ./views/plan_helpers { evidence, figures, pasta_switch }
 
 with test_tabs
 
 fn is_focus_below_picks(tab: BrowserTab) -> Bool {
   bar = tab.bounding_box(css(".pick-bar"))
   tab.bounding_box(css(":focus")).y >= bar.y + bar.height
+}
+
+test "README.md's example comes out as shown" {
+  set_time_limit(120s)
+  tab = open_tab("/")
+  tab.click("Wine")
+  expect tab.texts(css(".matching strong")) == ["1,162"]
+  expect tab.texts(css(".companion:nth-child(4) :is(.lift, .name, .detail)"))
+    == ["2.0×", "Cheese", "In 44.7%, usually 22.9%"]
+  for product in ["Cheese", "Pasta"] {
+    tab.click(css("#findings [aria-label='Add to plan: Wine + {product}']"))
+  }
+
+  tab.click("Plan, 2 promotions")
+  expect tab.texts(css("#plan .state")) == ["Running", "Running"]
+  expect figures(tab)[2..] == ["$1,182.05", "699 baskets"]
+  tab.type("Discount on Wine + Pasta", "25% off")
+  tab.type("Time for Wine + Pasta", "Morning")
+  expect evidence(tab, 2) == ["On hold", "Could be chance", "35 baskets"]
+  expect figures(tab)[2] == "$908.25"
+  tab.click(pasta_switch)
+  expect figures(tab)[1..] == ["$119.70", "$1,013.55", "542 baskets"]
+  tab.click("Download plan")
+  expect tab.downloads().size == 1
 }
 
 test "the page fits a phone with six picks, and a row's two buttons are apart" {
